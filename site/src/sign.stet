@@ -1,0 +1,116 @@
+// The sign through all five decades, and how a change to it ripples forward.
+import ./accident { Accident, Letter, letters_of }
+import ./wall { Peg, Wall, keeps_surviving_repairs }
+
+pub const room_count = 5
+
+// Rooms are counted from 0, the oldest.
+pub type Room = Int where 0 <= it < room_count
+
+pub data Spot { room: Room, peg: Size }
+
+// The oldest wall has `size` pegs, and `accidents[room]` happens just after that room's decade.
+pub data History { size: Size, accidents: List<Accident> } where accidents.size == room_count - 1
+
+pub data Repair { spot: Spot, was: Letter, now: Letter }
+
+pub type Sign { pub readonly history: History, pub readonly walls: List<Wall> }
+  claim @walls.size == room_count
+  // Spelling the first word is never a repair.
+  claim every peg in @walls[0].pegs { peg.repair is none }
+  // Each later wall begins as the one before it ended, repairs included, after one accident.
+  claim every room in 1..room_count {
+    follows(@walls[room - 1], @history.accidents[room - 1], @walls[room])
+  }
+
+spec fn follows(earlier: Wall, accident: Accident, later: Wall) -> Bool {
+  later.found() == accident.apply(earlier.letters())
+}
+
+// A sign whose first wall is bare.
+pub fn Sign.new(history: History) -> Sign {
+  claim result.history == history
+  claim result.repair_count() == 0
+
+  bare = Wall { pegs: List.filled(history.size, Peg { found: none }) }
+  var walls = List.filled(room_count, bare)
+  ripple(edit walls, history, from: 0)
+  Sign { history, walls }
+}
+
+// Hangs a letter in the oldest room, or repairs one in a later room. None takes the letter down, or
+// takes the repair back. A later peg that's bare has nothing to repair, and stays bare.
+pub fn Sign.put(edit self, spot: Spot, letter: Letter?) {
+  claim @history == old @history
+
+  // A change never affects an earlier decade.
+  claim every room in 0..spot.room { @walls[room] == (old @walls)[room] }
+
+  // In its own room, it changes the one peg.
+  claim @walls[spot.room].pegs.size == (old @walls)[spot.room].pegs.size
+  claim every index, before in (old @walls)[spot.room].pegs {
+    after = @walls[spot.room].pegs[index]
+    if index != spot.peg or (spot.room > 0 and before.found is none) {
+      after == before
+    } else if spot.room > 0 and letter is none {
+      after.letter() == before.found
+    } else {
+      after.letter() == letter
+    }
+  }
+
+  claim every room in spot.room + 1..room_count {
+    keeps_surviving_repairs((old @walls)[room], @walls[room])
+  }
+
+  if edit @walls[spot.room].pegs.get(spot.peg) is some(peg) {
+    peg = if spot.room == 0 { Peg { found: letter } } else { repaired(peg.found, letter) }
+  }
+
+  ripple(edit @walls, @history, from: spot.room)
+}
+
+fn repaired(found: Letter?, letter: Letter?) -> Peg {
+  if found is none or letter == found { Peg { found } } else { Peg { found, repair: letter } }
+}
+
+fn ripple(edit walls: List<Wall>, history: History, from: Room) {
+  require walls.size == room_count
+
+  for room in from + 1..room_count {
+    letters = history.accidents[room - 1].apply(walls[room - 1].letters())
+    walls[room] = walls[room].inheriting(letters)
+  }
+}
+
+// Hangs the first text, and makes whatever repairs the later walls need to show the others.
+pub fn Sign.showing(history: History, texts: [Text]) -> Sign {
+  var sign = Sign(history)
+  for room in 0..min(texts.size, room_count) {
+    for peg, letter in letters_of(texts[room]) { sign.put(Spot { room, peg }, letter) }
+  }
+
+  sign
+}
+
+pub fn Sign.peg(self, spot: Spot) -> Peg { @walls[spot.room].pegs[spot.peg] }
+
+pub fn Sign.texts(self) -> List<Text> { @walls.map(wall => wall.text()) }
+
+pub fn Sign.is_lit(self) -> Bool { @walls.all(wall => wall.is_lit()) }
+
+pub fn Sign.repair_count(self) -> Int { @walls.sum(wall => wall.repair_count()) }
+
+// The oldest repair comes first.
+pub fn Sign.repairs(self) -> List<Repair> {
+  var repairs = List<Repair>()
+  for room, wall in @walls {
+    for index, peg in wall.pegs {
+      if peg.found is some(was) and peg.repair is some(now) {
+        repairs.push(Repair { spot: Spot { room, peg: index }, was, now })
+      }
+    }
+  }
+
+  repairs
+}
