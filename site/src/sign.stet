@@ -1,6 +1,6 @@
 // The sign through all five decades, and how a change to it ripples forward.
 import ./accident { Accident, Letter, letters_of }
-import ./wall { Peg, Wall, keeps_surviving_repairs }
+import ./wall { Peg, Wall, keeps_surviving_repairs, repairs_dont_grow }
 
 pub const room_count = 5
 
@@ -63,11 +63,21 @@ pub fn Sign.put(edit self, spot: Spot, letter: Letter?) {
     keeps_surviving_repairs((old @walls)[room], @walls[room])
   }
 
+  claim if spot.room == 0 or letter is none { @repair_count() <= old @repair_count() }
+
+  spec earlier = @walls
   if edit @walls[spot.room].pegs.get(spot.peg) is some(peg) {
     peg = if spot.room == 0 { Peg { found: letter } } else { repaired(peg.found, letter) }
   }
 
   ripple(edit @walls, @history, from: spot.room)
+  if spot.room == 0 or letter is none {
+    prove every room in 0..room_count {
+      @walls[room].repair_count() <= earlier[room].repair_count()
+    } by {
+      repairs_dont_grow(earlier[room].pegs, @walls[room].pegs)
+    }
+  }
 }
 
 fn repaired(found: Letter?, letter: Letter?) -> Peg {

@@ -50,3 +50,16 @@ pub spec fn keeps_surviving_repairs(before: Wall, after: Wall) -> Bool {
     }
   }
 }
+
+pub spec fn adds_no_repair(before: [Peg], after: [Peg]) -> Bool {
+  every index in 0..after.size {
+    after[index].repair is none or (index < before.size and before[index].repair is not none)
+  }
+}
+
+pub proof fn repairs_dont_grow(before: [Peg], after: [Peg]) {
+  require adds_no_repair(before, after)
+  claim after.count(peg => peg.repair is not none) <= before.count(peg => peg.repair is not none)
+
+  if after.size > 0 { repairs_dont_grow(before[min(1, before.size)..], after[1..]) }
+}

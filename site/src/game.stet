@@ -1,0 +1,61 @@
+// One try at one house: the player's sign, and the allowance of repairs that it has to stay within.
+import ./accident { Letter }
+import ./sign { Repair, Sign, Spot, room_count }
+import ./wall { keeps_surviving_repairs }
+
+pub type Refusal = bare_peg | no_repairs_left
+
+pub type Game { pub readonly solution: Sign, pub readonly sign: Sign }
+  // The allowance is the cost of a real solution to this same house, so it's always enough.
+  claim @solution.is_lit() and @solution.history == @sign.history
+  claim @sign.repair_count() <= @solution.repair_count()
+
+// The solver proposes a solution, and needn't be trusted, since one that isn't lit gives none.
+pub fn Game.of(solution: Sign) -> Game? {
+  claim (result is not none) == solution.is_lit()
+
+  if not solution.is_lit() { return none }
+  Game { solution, sign: Sign(solution.history) }
+}
+
+pub fn Game.allowance(self) -> Int { @solution.repair_count() }
+
+// No balance is stored, so a repair is refunded simply by no longer being on a wall.
+pub fn Game.repairs_left(self) -> Int {
+  claim result >= 0
+  claim result + @sign.repair_count() == @solution.repair_count()
+
+  @allowance() - @sign.repair_count()
+}
+
+// Changes the sign as `Sign.put` does, and returns the later repairs that this refunded.
+pub fn Game.put(edit self, spot: Spot, letter: Letter?) -> List<Repair> {
+  require spot.peg < @sign.walls[spot.room].pegs.size
+  claim @solution == old @solution
+  claim if fails { identical(self, old self) }
+  claim every room in 0..spot.room { @sign.walls[room] == (old @sign).walls[room] }
+  claim every room in spot.room + 1..room_count {
+    keeps_surviving_repairs((old @sign).walls[room], @sign.walls[room])
+  }
+
+  claim if succeeds and letter is not none { @sign.peg(spot).letter() == letter }
+
+  // Nobody is ever stuck: respelling the first word and taking a repair back are always allowed.
+  claim if spot.room == 0 or letter is none { succeeds }
+
+  if spot.room > 0 and letter is not none and @sign.peg(spot).found is none {
+    fail Refusal.bare_peg
+  }
+
+  // The change is tried first, since a repair that it refunds can pay for it.
+  var changed = @sign
+  changed.put(spot, letter)
+  if changed.repair_count() > @allowance() { fail Refusal.no_repairs_left }
+
+  kept = changed.repairs()
+  refunded = @sign.repairs().filter(repair => repair.spot != spot and not kept.has(repair))
+  @sign = changed
+  refunded
+}
+
+pub fn Game.start_over(edit self) { @sign = Sign(@solution.history) }

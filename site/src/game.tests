@@ -1,0 +1,53 @@
+import ./sign { History }
+
+const history = History { size: 4, accidents: [:fall(0), :add_s(3), :swap(0, 1), :fall(3)] }
+
+// The R of CART is at both of these.
+const early = Spot { room: 1, peg: 1 }
+const late = Spot { room: 3, peg: 0 }
+
+fn bare_game() -> Game {
+  Game.of(Sign.showing(history, ["CART", "ART", "ARTS", "BATS"])) else panic("it's a solution")
+}
+
+// The walls are CART, ART, ARTS, HATS and HAT, and the one repair has been spent.
+fn spent_game() -> Game {
+  var game = bare_game()
+  for peg, letter in "CART".bytes { _ = game.put(Spot { room: 0, peg }, Letter.of(letter)) }
+  _ = game.put(late, 'H')
+  game
+}
+
+expect Game.of(Sign.showing(history, ["CARD"])) is none
+expect bare_game().repairs_left() == 1 and spent_game().repairs_left() == 0
+
+test "a bare peg can't be repaired" {
+  var game = bare_game()
+  expect game.put(early, 'A') fails Refusal.bare_peg
+}
+
+test "with no repairs left, a new one is refused but an old one can be recarved" {
+  var game = spent_game()
+  expect game.put(Spot { room: 4, peg: 1 }, 'O') fails Refusal.no_repairs_left
+  expect game.put(late, 'M') == []
+  expect game.sign.texts() == ["CART", "ART", "ARTS", "MATS", "MAT"]
+}
+
+test "putting back the letter that was found costs nothing" {
+  var game = spent_game()
+  _ = game.put(late, each(none, some('R')))
+  expect game.repairs_left() == 1
+}
+
+test "taking a letter down refunds its repair" {
+  var game = spent_game()
+  expect game.put(Spot { room: 0, peg: 2 }, none) == [Repair { spot: late, was: 'R', now: 'H' }]
+  expect game.repairs_left() == 1
+}
+
+test "an earlier repair to the same letter is paid for by the later one's refund" {
+  var game = spent_game()
+  expect game.put(early, 'C') == [Repair { spot: late, was: 'R', now: 'H' }]
+  expect game.sign.texts() == ["CART", "ACT", "ACTS", "CATS", "CAT"]
+  expect game.repairs_left() == 0
+}
