@@ -12,6 +12,13 @@ pub data Spot { room: Room, peg: Size }
 // The oldest wall has `size` pegs, and `accidents[room]` happens just after that room's decade.
 pub data History { size: Size, accidents: List<Accident> } where accidents.size == room_count - 1
 
+// How many pegs each of the five walls has.
+pub fn History.sizes(self) -> List<Size> {
+  var sizes: List<Size> = [@size]
+  for room, accident in @accidents { sizes.push(accident.size_after(sizes[room])) }
+  sizes
+}
+
 pub data Repair { spot: Spot, was: Letter, now: Letter }
 
 pub type Sign { pub readonly history: History, pub readonly walls: List<Wall> }
