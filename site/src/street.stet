@@ -1,0 +1,101 @@
+// Memory Lane. Its first houses were chosen by hand, and each of the others is made from its
+// number, so that a number means the same puzzle to everyone.
+import random
+import ./accident { Accident }
+import ./game { Game }
+import ./sign { History, Sign, room_count }
+import ./solver { Routes, solve }
+import ./words
+
+pub type HouseNumber = Int where it >= 1
+
+// The allowance is enough for about one in this many of the everyday first words.
+pub table Difficulty | label: Str | one_in: Int {
+  gentle             | "Gentle"   | 3
+  fair               | "Fair"     | 12
+  tricky             | "Tricky"   | 40
+}
+
+pub data House { name: Text, difficulty: Difficulty, history: History }
+
+fn House.new(name: Str, difficulty: Difficulty, size: Size, accidents: [Accident]) -> House {
+  House { name, difficulty, history: History { size, accidents } }
+}
+
+pub const first_houses: List<House> = [
+  House("Rose Cottage", :gentle, 4, [:fall(1), :swap(0, 2), :add_s(3), :add_s(0)]),
+  House("The Nook", :gentle, 3, [:add_s(0), :fall(3), :add_s(3), :swap(1, 2)]),
+  House("Inkwell House", :gentle, 4, [:swap(0, 3), :fall(0), :swap(1, 2), :add_s(3)]),
+  House("The Old Forge", :gentle, 5, [:swap(1, 2), :fall(0), :add_s(0), :fall(4)]),
+  House("Tabby Corner", :fair, 4, [:fall(0), :add_s(3), :swap(0, 1), :swap(2, 3)]),
+  House("Starling House", :fair, 4, [:swap(0, 1), :fall(3), :swap(0, 2), :add_s(0)]),
+  House("The Gables", :fair, 4, [:add_s(0), :swap(0, 2), :fall(1), :add_s(0)]),
+  House("Tumbledown", :fair, 5, [:fall(0), :swap(0, 2), :fall(1), :add_s(0)]),
+  House("Kettle End", :tricky, 4, [:swap(0, 3), :add_s(0), :fall(3), :add_s(4)]),
+  House("Whisper Lodge", :tricky, 3, [:swap(1, 2), :add_s(3), :add_s(0), :fall(2)]),
+  House("Crooked Acre", :tricky, 5, [:swap(3, 4), :swap(0, 1), :fall(3), :add_s(0)]),
+  House("The Last House", :tricky, 5, [:fall(1), :swap(0, 2), :add_s(4), :swap(0, 4)]),
+]
+
+const trees: List<Text> = ["Alder", "Birch", "Damson", "Hazel", "Holly", "Linden", "Willow"]
+const buildings: List<Text> = ["Cottage", "House", "Lodge", "Villa", "View"]
+
+pub fn house_at(number: HouseNumber) -> House {
+  if first_houses.get(number - 1) is some(house) { return house }
+
+  name = "{trees[number % trees.size]} {buildings[number % buildings.size]}"
+  var rng = random.new(number)
+  loop {
+    history = random_history(edit rng)
+    if is_worth_playing(history) { return House { name, difficulty: :fair, history } }
+  }
+}
+
+fn random_history(edit rng: random.Rng) -> History {
+  first_size = rng.between(words.shortest, words.longest)
+  var size = first_size, accidents = List<Accident>()
+  for _ in 1..room_count {
+    accident = random_accident(edit rng, size)
+    size = accident.size_after(size)
+    accidents.push(accident)
+  }
+
+  History { size: first_size, accidents }
+}
+
+// It always leaves a wall that some word would fit.
+fn random_accident(edit rng: random.Rng, size: Size) -> Accident {
+  match rng.below(3) {
+    0 if size > words.shortest => :fall(rng.below(size))
+    1 if size < words.longest => :add_s(if rng.chance(0.5) { 0 } else { size })
+    else => {
+      left = rng.below(size - 1)
+      :swap(left, rng.between(left + 1, size - 1))
+    }
+  }
+}
+
+// It has each kind of accident, and they never just undo one another.
+fn is_worth_playing(history: History) -> Bool {
+  texts = Sign.showing(history, ["ABCDE"[..history.size]]).texts()
+  history.accidents.any(it => it is :fall(_))
+    and history.accidents.any(it => it is :swap(_, _))
+    and history.accidents.any(it => it is :add_s(_))
+    and Set.of(texts).size == room_count
+}
+
+// `par` is the fewest repairs in any of the everyday solutions that were found.
+pub data Puzzle { fresh_game: Game, par: Int, routes: Routes }
+
+pub fn House.puzzle(self) -> Puzzle {
+  routes = solve(@history)
+  ranked = routes.everyday()
+
+  // The very cheapest solution is often a needle in a haystack, so the allowance comes from one
+  // that's further down the ranking. Hints lead to it, so it should have varied words.
+  repairs = max(1, ranked[ranked.size / @difficulty.one_in].cost.repairs)
+  candidates = ranked.filter(route => route.cost.repairs == repairs)
+  chosen = candidates.max_by(route => Set.of(route.words).size) else ranked[0]
+  fresh_game = Game.of(Sign.showing(@history, chosen.words)) else panic("a route is all words")
+  Puzzle { fresh_game, par: ranked[0].cost.repairs, routes }
+}
