@@ -1,0 +1,32 @@
+import test_tabs { BrowserTab, css }
+
+pub fn spell(tab: BrowserTab, word: Str) {
+  for letter in word.chars { tab.press("{letter}") }
+}
+
+pub fn pick(tab: BrowserTab, room: Int, peg: Int) { tab.click(css("#peg-{room}-{peg}")) }
+
+pub fn repair(tab: BrowserTab, room: Int, peg: Int, letter: Str) {
+  pick(tab, room, peg)
+  tab.press(letter)
+}
+
+pub fn selected(tab: BrowserTab) -> Text? {
+  tab.attribute(css(".peg[aria-pressed=true]"), "aria-label")
+}
+
+// The five walls as their pegs' labels give them, with "_" for a bare peg.
+pub fn walls(tab: BrowserTab) -> Text { List.filled_by(5, room => wall(tab, room)).join(" ") }
+
+fn wall(tab: BrowserTab, room: Int) -> Text {
+  var text = ""
+  for peg in 0..tab.count(css("[id^=peg-{room}-]")) {
+    label = tab.attribute(css("#peg-{room}-{peg}"), "aria-label") else panic("it has a label")
+    shown = label.cut_text(": ").1 else panic("a label has a colon")
+    text.add(if shown == "bare" { "_" } else { shown[..1] })
+  }
+
+  text
+}
+
+pub fn lit_rooms(tab: BrowserTab) -> List<Text> { tab.texts(css(".room.lit h2")) }

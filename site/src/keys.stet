@@ -1,0 +1,37 @@
+// The computer's keyboard.
+import widgets/shortcuts { Command, Listener }
+import ./accident { Letter }
+import ./cursor { Direction }
+import ./play
+import ./room { peg_id }
+
+pub type Action = move(Direction) | erase
+
+pub const commands: List<Command<Action>> = [
+  Command { id: :move(:left), label: "Previous letter", keys: "left" },
+  Command { id: :move(:right), label: "Next letter", keys: "right" },
+  Command { id: :move(:up), label: "Earlier decade", keys: "up" },
+  Command { id: :move(:down), label: "Later decade", keys: "down" },
+  Command { id: :erase, label: "Take down a letter or a repair", keys: "backspace" },
+]
+
+var listener = Listener()
+
+pub fn press(event: KeyEvent) {
+  if letter_typed(event) is some(letter) {
+    event.prevent_default()
+    play.write(letter)
+  } else {
+    match @listener.press(event, commands) else return {
+      :move(direction) => play.move(direction)
+      :erase => play.erase()
+    }
+  }
+
+  Window.focus(peg_id(play.selected))
+}
+
+fn letter_typed(event: KeyEvent) -> Letter? {
+  if event.ctrl or event.meta or event.alt or event.key.size != 1 { return none }
+  Letter.of(event.key.upper_ascii()[0])
+}
