@@ -1,4 +1,4 @@
-import test_tabs { css, open_tab }
+import test_tabs { BrowserTab, css, open_tab }
 import ./helpers { lit_rooms, selected, spell, walls }
 
 with test_tabs
@@ -46,4 +46,21 @@ test "the arrows move the selection and the focus, and stay inside the house" {
   expect selected(tab) == "1960s, letter 3: bare"
   for _ in 0..6 { tab.press("down") }
   expect tab.is_focused("1990s, letter 3: bare")
+}
+
+test "each accident is described, and its threads join the pegs that a letter moves between" {
+  tab = open_tab("/")
+  expect tab.texts(css(".effect"))
+    == ["2nd letter falls off", "1st and 3rd swap", "S added at the end", "S added in front"]
+
+  // Four pegs are at -102, -34, 34 and 102, and three are at -68, 0 and 68.
+  expect thread(tab, 1, 1) == "M-102 -22V-4C-102 22 -68 18 -68 44V48"
+  expect thread(tab, 1, 2) == "M-34 -22V2"
+  expect thread(tab, 1, 3) == "M34 -22V-4C34 22 0 18 0 44V48"
+  expect thread(tab, 2, 1) == "M-68 -22V-4C-68 22 68 18 68 44V48"
+  expect tab.attribute(css(".floor:nth-child(4) .addition"), "transform") == "translate(-136 19)"
+}
+
+fn thread(tab: BrowserTab, floor: Int, letter: Int) -> Text? {
+  tab.attribute(css(".floor:nth-child({floor}) .thread:nth-child({letter})"), "d")
 }

@@ -1,4 +1,5 @@
 // The house, cut open, with the oldest room at the top.
+import ./between { Between }
 import ./play
 import ./room { Nursery }
 import ./threads { paints }
@@ -8,12 +9,26 @@ const ripple_ms_per_room = 110
 pub view House() {
   live sign = play.game.sign
   live wall_paints = paints(@sign.history)
+  live traced = @wall_paints[play.selected.room][play.selected.peg]
 
   <div class="house">
     <div class="floors">
       for room, wall in @sign.walls key room {
-        <div style.--ripple="{max(room - play.selected.room, 0) * ripple_ms_per_room}ms">
+        <div
+          class="floor"
+          style.--ripple="{max(room - play.selected.room, 0) * ripple_ms_per_room}ms"
+        >
           <Nursery room={room} wall={wall} paints={@wall_paints[room]}/>
+          if @sign.history.accidents.get(room) is some(accident) {
+            <Between
+              room={room}
+              wall={wall}
+              accident={accident}
+              above={@wall_paints[room]}
+              below={@wall_paints[room + 1]}
+              traced={@traced}
+            />
+          }
         </div>
       }
     </div>

@@ -30,6 +30,7 @@ h2 { left: calc(6 * var(--u)); font-size: max(13px, 16 * var(--u)); }
 
 .board {
   position: absolute;
+  z-index: 2;
   top: calc(7 * var(--u));
   left: 50%;
   translate: -50%;
