@@ -8,15 +8,33 @@
   --radius: 10px;
   --lamplight: #ffd678;
   --ink: #3a2410;
+  --faint: #b9b8dc;
+  --panel: #171a3c;
   --timber: #33232a;
 
   /* One unit of the house's drawings. It's chosen so that the whole house fits the window. */
-  --u: clamp(0.66px, min(100dvh / 830, (100vw - 440px) / 780), 1.5px);
+  --u: clamp(0.58px, min(max(100dvh, 620px) / 830, (100vw - 420px) / 830), 1.5px);
 }
 
 body { background: linear-gradient(#0e1230, #1f2352 60%, #41336a); color: #eeeaf8; }
 
-main { display: grid; justify-content: center; min-height: 100dvh; }
+main {
+  display: grid;
+  grid-template: "masthead house" auto "workbench house" auto / 390px auto;
+  justify-content: center;
+  column-gap: calc(48 * var(--u));
+  min-height: 100dvh;
+  overflow-x: clip;
+}
+
+.toasts { --toasts-inset: 1rem 1rem auto auto; }
+
+@media (width < 900px) {
+  /* A phone shows only the middle of each room, so that the letters stay large enough to tap. */
+  :root { --u: min(100vw / 580, 0.9px); scroll-padding-bottom: 250px; }
+
+  main { grid-template: "masthead" auto "house" 1fr "workbench" auto / min(100%, 744 * var(--u)); }
+}
 
 @media (prefers-reduced-motion: reduce) {
   * { animation: none !important; transition: none !important; }

@@ -58,4 +58,17 @@ pub fn Game.put(edit self, spot: Spot, letter: Letter?) -> List<Repair> {
   refunded
 }
 
+// The letters that could be put at this spot now, and would make a new word in its room.
+pub fn Game.helpful_letters(self, spot: Spot) -> List<Letter> {
+  var helpful = List<Letter>()
+  for letter in "ABCDEFGHIJKLMNOPQRSTUVWXYZ".bytes {
+    if @sign.peg(spot).letter() == some(letter) { continue }
+    var trial = copy self
+    _ = trial.put(spot, letter) catch _ { continue }
+    if trial.sign.walls[spot.room].is_lit() { helpful.push(letter) }
+  }
+
+  helpful
+}
+
 pub fn Game.start_over(edit self) { @sign = Sign(@solution.history) }

@@ -30,3 +30,12 @@ fn wall(tab: BrowserTab, room: Int) -> Text {
 }
 
 pub fn lit_rooms(tab: BrowserTab) -> List<Text> { tab.texts(css(".room.lit h2")) }
+
+pub fn message(tab: BrowserTab) -> Text { tab.texts(css(".advice")).join("") }
+
+// It also checks that the hammers agree with the words beside them.
+pub fn repairs_left(tab: BrowserTab) -> Int {
+  left = tab.count(css(".hammer:not(.spent)"))
+  expect tab.texts(css(".repairs"))[0].starts_with("{left} of {tab.count(css(".hammer"))} repair")
+  left
+}

@@ -5,7 +5,7 @@ import ./cursor { Direction }
 import ./play
 import ./room { peg_id }
 
-pub type Action = move(Direction) | erase
+pub type Action = move(Direction) | erase | undo | redo
 
 pub const commands: List<Command<Action>> = [
   Command { id: :move(:left), label: "Previous letter", keys: "left" },
@@ -13,6 +13,8 @@ pub const commands: List<Command<Action>> = [
   Command { id: :move(:up), label: "Earlier decade", keys: "up" },
   Command { id: :move(:down), label: "Later decade", keys: "down" },
   Command { id: :erase, label: "Take down a letter or a repair", keys: "backspace" },
+  Command { id: :undo, label: "Undo", keys: "mod+z" },
+  Command { id: :redo, label: "Redo", keys: "mod+shift+z" },
 ]
 
 var listener = Listener()
@@ -25,6 +27,8 @@ pub fn press(event: KeyEvent) {
     match @listener.press(event, commands) else return {
       :move(direction) => play.move(direction)
       :erase => play.erase()
+      :undo => play.undo()
+      :redo => play.redo()
     }
   }
 

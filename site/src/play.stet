@@ -1,5 +1,9 @@
 // The state of the page, and everything that the player can do to it.
+import extra/undo { History }
+import widgets/toasts
 import ./accident { Letter }
+import ./advice
+import ./game { Game }
 import ./cursor { Direction, moved }
 import ./sign { Spot }
 import ./street { house_at }
@@ -8,11 +12,22 @@ const first_peg = Spot { room: 0, peg: 0 }
 
 pub var game = house_at(1).puzzle().fresh_game
 pub var selected = first_peg
+var steps = History<Game>.new()
 
-pub fn select(spot: Spot) { @selected = spot }
+// It's shown in place of the usual advice, until the player's next move.
+pub var notice: Text? = none
+
+pub live message = @notice else advice.next_step(@game, @selected)
+pub live can_undo = @steps.can_undo()
+pub live can_redo = @steps.can_redo()
+
+pub fn select(spot: Spot) {
+  @selected = spot
+  @notice = none
+}
 
 pub fn move(direction: Direction) {
-  @selected = moved(@selected, direction, @game.sign.history.sizes())
+  select(moved(@selected, direction, @game.sign.history.sizes()))
 }
 
 // In a later room the selection stays put, so that several letters can be tried on one peg.
@@ -27,5 +42,34 @@ pub fn erase() {
 }
 
 fn put(letter: Letter?) {
-  _ = @game.put(@selected, letter) catch _ { return }
+  before = @game
+  refunded = @game.put(@selected, letter) catch refusal {
+    @notice = advice.explain_refusal(refusal)
+    return
+  }
+
+  end_step(before)
+  for repair in refunded { toasts.show(advice.explain_refund(repair)) }
 }
+
+pub fn start_over() {
+  before = @game
+  @game.start_over()
+  end_step(before)
+  select(first_peg)
+}
+
+fn end_step(before: Game) {
+  if @game != before { @steps.record(before) }
+  after_change()
+}
+
+pub fn undo() {
+  if @steps.undo(edit @game) { after_change() }
+}
+
+pub fn redo() {
+  if @steps.redo(edit @game) { after_change() }
+}
+
+fn after_change() { @notice = none }

@@ -1,0 +1,33 @@
+// What the page tells the player.
+import ./decade { decade_of }
+import ./game { Game, Refusal }
+import ./sign { Repair, Spot }
+
+pub fn next_step(game: Game, selected: Spot) -> Text {
+  walls = game.sign.walls
+  room = walls.find_where(wall => not wall.is_lit()) else return "Every room shows a word."
+  if not walls[0].is_full() {
+    return "Spell a {walls[0].pegs.size}-letter word in the 1950s, and see what the years do to it."
+  }
+
+  remedy = if room == 0 {
+    "Try another first word."
+  } else if game.repairs_left() == 0 {
+    "Change a repair, take one back, or try another first word."
+  } else if selected.room == room {
+    "Choose a new letter for the selected one, or pick another."
+  } else {
+    "Pick a letter in the {decade_of(room).label} to repair, or try another first word."
+  }
+
+  "{walls[room].text()} isn't in the word list. {remedy}"
+}
+
+pub table explain_refusal(refusal: Refusal) -> Str {
+  :bare_peg        => "There's no letter here to repair yet. Spell a word in the 1950s first."
+  :no_repairs_left => "You have no repairs left. To take one back, select it and press Erase."
+}
+
+pub fn explain_refund(repair: Repair) -> Text {
+  "Repair refunded: that {Char(repair.was)} no longer reaches the {decade_of(repair.spot.room).label}."
+}

@@ -1,0 +1,73 @@
+.workbench {
+  grid-area: workbench;
+  align-self: start;
+  display: grid;
+  gap: 12px;
+  padding: 16px;
+  border: 1px solid #ffffff1c;
+  border-radius: 16px;
+  background: var(--panel);
+  box-shadow: 0 12px 32px #0005;
+}
+
+p { margin: 0; }
+
+.tools { display: flex; align-items: center; }
+.repairs { display: flex; flex: 1; align-items: center; gap: 3px; }
+.count { margin-left: 4px; font-size: 13px; font-weight: 600; line-height: 1.1; }
+
+.hammer {
+  display: grid;
+  flex: none;
+  place-items: center;
+  width: 26px;
+  height: 26px;
+  border: 1px solid var(--lamplight);
+  border-radius: 50%;
+  background: var(--lamplight);
+  color: var(--ink);
+  transition: all 0.35s;
+}
+
+.spent { border: 1px dashed #7c7da8; background: transparent; color: #7c7da8; rotate: 70deg; }
+
+/* It has room for three lines, so that the keys don't jump as it changes. */
+.advice { min-height: 4.05em; font-family: var(--font-heading); font-size: 18px; line-height: 1.35; }
+.notice { color: var(--lamplight); }
+
+.tray { display: grid; gap: 8px; }
+.tray small { color: var(--faint); text-align: center; }
+.keys { display: flex; justify-content: center; gap: 4px; }
+
+.key {
+  display: grid;
+  place-items: center;
+  width: calc(10% - 3.6px);
+  height: 42px;
+  min-height: 0;
+  border-radius: 6px;
+  background: #3b3e6e;
+  box-shadow: 0 3px #23254b;
+  color: #f4efff;
+  font-size: 17px;
+  font-weight: 700;
+  touch-action: manipulation;
+  transition: background 0.2s;
+}
+
+.key:hover { filter: brightness(1.15); }
+.key:active { translate: 0 2px; box-shadow: none; }
+.helpful { background: var(--lamplight); box-shadow: 0 3px #a9772c, 0 0 12px #ffd67866; color: var(--ink); }
+.erase { width: calc(20% - 3.2px); font-size: 14px; }
+
+@media (width < 900px) {
+  .workbench { gap: 4px; padding: 4px 8px 12px; border-radius: 16px 16px 0 0; }
+  .advice { min-height: 2.7em; font-size: 15px; }
+  .tray { gap: 7px; }
+  .tray small { display: none; }
+  .key { height: 38px; }
+}
+
+@media (width < 900px) and (height > 520px) {
+  .workbench { position: sticky; bottom: 0; z-index: 3; }
+}

@@ -1,0 +1,61 @@
+// The repairs that are left, a word of advice, and a tray of letters.
+import icons { Icon }
+import ./accident { Letter }
+import ./play
+
+const key_rows: List<Text> = ["QWERTYUIOP", "ASDFGHJKL", "ZXCVBNM"]
+
+pub view Workbench() {
+  <section class="workbench" aria-label="Workbench">
+    <div class="tools">
+      <Repairs left={play.game.repairs_left()} allowance={play.game.allowance()}/>
+      <Tool label="Undo" icon={icons.undo_2} disabled={not play.can_undo} on.click={play.undo()}/>
+      <Tool label="Redo" icon={icons.redo_2} disabled={not play.can_redo} on.click={play.redo()}/>
+      <Tool label="Start over" icon={icons.paint_roller} on.click={play.start_over()}/>
+    </div>
+    <p class="advice" class.notice={play.notice is not none} role="status">{play.message}</p>
+    <LetterTray/>
+  </section>
+}
+
+view Repairs(left: Int, allowance: Int) {
+  <p class="repairs">
+    for index in 0..allowance {
+      <span class="hammer" class.spent={index >= left}><Icon name={icons.hammer}/></span>
+    }
+    <span class="count">"{left} of {allowance.with_noun("repair", "repairs")} left"</span>
+  </p>
+}
+
+pub view Tool(label: Str, icon: icons.Drawing, ...button) {
+  <button class="ghost icon" aria-label={label} data-tip={label} ...><Icon name={icon}/></button>
+}
+
+view LetterTray() {
+  live helpful = play.game.helpful_letters(play.selected)
+
+  <div class="tray" role="group" aria-label="Letters">
+    for row in key_rows {
+      <div class="keys">
+        for byte in row.bytes key byte {
+          <Key letter={byte} is_helpful={@helpful.has(byte)}/>
+        }
+        if row == key_rows.last() {
+          <button class="plain key erase" on.click={play.erase()}>"Erase"</button>
+        }
+      </div>
+    }
+    <small>"A glowing key makes a word in the selected room."</small>
+  </div>
+}
+
+view Key(letter: Letter, is_helpful: Bool) {
+  <button
+    class="plain key"
+    class.helpful={is_helpful}
+    aria-description={if is_helpful { "Makes a word" }}
+    on.click={play.write(letter)}
+  >
+    "{Char(letter)}"
+  </button>
+}
