@@ -4,7 +4,7 @@ import ./sign { Room }
 import ./story
 import ./threads { Paint, Thread, peg_x, threads }
 import ./wall { Wall }
-import ./wooden_letter { WoodenLetter }
+import ./art/wooden_letter { WoodenLetter }
 
 // `room` and `wall` are the earlier ones. The piece whose paint is `traced` is highlighted.
 pub view Between(

@@ -26,7 +26,7 @@ h2 { left: calc(6 * var(--u)); font-size: max(13px, 16 * var(--u)); }
   font-size: max(11px, 12 * var(--u));
 }
 
-.lit h2, .lit .verdict { background: var(--lamplight); color: var(--ink); }
+.lit h2, .lit .verdict { background: var(--timber); color: var(--lamplight); }
 
 .board {
   position: absolute;

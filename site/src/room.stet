@@ -1,14 +1,16 @@
 // The nursery in one decade.
 import icons { Icon }
+import ./art/interior { Interior }
 import ./decade { decade_of }
 import ./play
 import ./sign { Room, Spot }
 import ./threads { Paint }
 import ./wall { Peg, Wall }
-import ./wooden_letter { WoodenLetter }
+import ./art/wooden_letter { WoodenLetter }
 
 pub view Nursery(room: Room, wall: Wall, paints: [Paint]) {
   <section class="room" class.lit={wall.is_lit()} aria-label="The {decade_of(room).label}">
+    <Interior decade={decade_of(room)} is_lit={wall.is_lit()}/>
     <h2>{decade_of(room).label}</h2>
     <div class="board">
       for index, peg in wall.pegs key index {

@@ -1,6 +1,6 @@
 // The alphabet, cut from wood. Each letter is a thick stroke, so it looks the same without any
 // font.
-import ./accident { Letter }
+import ../accident { Letter }
 
 // These fit a box that's 60 wide and 72 high.
 table outline(letter: Letter) -> Str {
