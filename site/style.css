@@ -13,7 +13,7 @@
   --timber: #33232a;
 
   /* One unit of the house's drawings. It's chosen so that the whole house fits the window. */
-  --u: clamp(0.58px, min(max(100dvh, 620px) / 830, (100vw - 420px) / 830), 1.5px);
+  --u: clamp(0.58px, min(max(100dvh, 620px) / 862, (100vw - 420px) / 830), 1.5px);
 }
 
 body { background: linear-gradient(#0e1230, #1f2352 60%, #41336a); color: #eeeaf8; }
@@ -25,6 +25,7 @@ main {
   column-gap: calc(48 * var(--u));
   min-height: 100dvh;
   overflow-x: clip;
+  isolation: isolate;
 }
 
 .toasts { --toasts-inset: 1rem 1rem auto auto; }

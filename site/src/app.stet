@@ -1,12 +1,15 @@
 import widgets/toasts
 import widgets/tooltips
+import ./art/sky { Sky }
 import ./house { House }
 import ./keys
 import ./masthead { Masthead }
+import ./play
 import ./workbench { Workbench }
 
 view Page() {
   <main on.keydown={keys.press(event)}>
+    <Sky is_lit={play.is_lit}/>
     <Masthead/>
     <House/>
     <Workbench/>

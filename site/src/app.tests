@@ -1,5 +1,5 @@
 import test_tabs { BrowserTab, css, open_tab }
-import ./helpers { lit_rooms, selected, spell, walls }
+import ./helpers { lit_rooms, repair, selected, spell, walls }
 
 with test_tabs
 
@@ -63,4 +63,16 @@ test "each accident is described, and its threads join the pegs that a letter mo
 
 fn thread(tab: BrowserTab, floor: Int, letter: Int) -> Text? {
   tab.attribute(css(".floor:nth-child({floor}) .thread:nth-child({letter})"), "d")
+}
+
+test "the house lights up only while all five walls are words" {
+  tab = open_tab("/")
+  spell(tab, "poet")
+  repair(tab, 2, 1, "i")
+  expect lit_rooms(tab).size == 4 and tab.count(css(".roof.lit, .firework")) == 0
+  tab.press("o")
+  expect walls(tab) == "POET PET TOP TOPS STOPS"
+  expect tab.count(css(".roof.lit")) == 1 and tab.count(css(".firework")) > 0
+  repair(tab, 0, 1, "x")
+  expect lit_rooms(tab).size == 4 and tab.count(css(".roof.lit, .firework")) == 0
 }

@@ -1,4 +1,5 @@
 // The house, cut open, with the oldest room at the top.
+import ./art/roof { Roof }
 import ./between { Between }
 import ./play
 import ./room { Nursery }
@@ -11,7 +12,8 @@ pub view House() {
   live wall_paints = paints(@sign.history)
   live traced = @wall_paints[play.selected.room][play.selected.peg]
 
-  <div class="house">
+  <div class="house" class.lit={play.is_lit}>
+    <Roof name={play.house.name} number={1} is_lit={play.is_lit}/>
     <div class="floors">
       for room, wall in @sign.walls key room {
         <div

@@ -10,7 +10,8 @@ import ./street { house_at }
 
 const first_peg = Spot { room: 0, peg: 0 }
 
-pub var game = house_at(1).puzzle().fresh_game
+pub live house = house_at(1)
+pub var game = @house.puzzle().fresh_game
 pub var selected = first_peg
 var steps = History<Game>.new()
 
@@ -18,6 +19,7 @@ var steps = History<Game>.new()
 pub var notice: Text? = none
 
 pub live message = @notice else advice.next_step(@game, @selected)
+pub live is_lit = @game.sign.is_lit()
 pub live can_undo = @steps.can_undo()
 pub live can_redo = @steps.can_redo()
 
