@@ -18,6 +18,12 @@ pub fn Game.of(solution: Sign) -> Game? {
   Game { solution, sign: Sign(solution.history) }
 }
 
+// Saved walls may have been edited by hand, so any that need too many repairs are ignored.
+pub fn Game.resumed(self, walls: [Text]) -> Game {
+  sign = Sign.showing(@solution.history, walls)
+  if sign.repair_count() <= @allowance() { Game { ..self, sign } } else { self }
+}
+
 pub fn Game.allowance(self) -> Int { @solution.repair_count() }
 
 // No balance is stored, so a repair is refunded simply by no longer being on a wall.

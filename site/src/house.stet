@@ -13,7 +13,7 @@ pub view House() {
   live traced = @wall_paints[play.selected.room][play.selected.peg]
 
   <div class="house" class.lit={play.is_lit}>
-    <Roof name={play.house.name} number={1} is_lit={play.is_lit}/>
+    <Roof name={play.house.name} number={play.number} is_lit={play.is_lit}/>
     <div class="floors">
       for room, wall in @sign.walls key room {
         <div

@@ -1,17 +1,26 @@
 // The state of the page, and everything that the player can do to it.
+import router
+import storage
 import extra/undo { History }
 import widgets/toasts
 import ./accident { Letter }
 import ./advice
 import ./game { Game }
 import ./cursor { Direction, moved }
+import ./progress { Progress }
 import ./sign { Spot }
-import ./street { house_at }
+import ./street { HouseNumber, house_at }
 
 const first_peg = Spot { room: 0, peg: 0 }
 
-pub live house = house_at(1)
-pub var game = @house.puzzle().fresh_game
+live saved = storage.slot("progress", Progress {}, on.outside_change: follow_other_tab())
+pub live progress = @saved.value
+
+pub var number: HouseNumber = number_in_address() else @progress.last_house
+pub live house = house_at(@number)
+pub live puzzle = @house.puzzle()
+
+pub var game = saved_game()
 pub var selected = first_peg
 var steps = History<Game>.new()
 
@@ -22,6 +31,20 @@ pub live message = @notice else advice.next_step(@game, @selected)
 pub live is_lit = @game.sign.is_lit()
 pub live can_undo = @steps.can_undo()
 pub live can_redo = @steps.can_redo()
+
+fn number_in_address() -> HouseNumber? { HouseNumber.of(try router.query("house")?.to_int()) }
+
+fn saved_game() -> Game { @puzzle.fresh_game.resumed(@progress.visit(@number).walls) }
+
+fn load_game() {
+  @game = saved_game()
+  @steps.clear()
+  select(first_peg)
+}
+
+fn follow_other_tab() {
+  if saved_game() != @game { load_game() }
+}
 
 pub fn select(spot: Spot) {
   @selected = spot
@@ -74,4 +97,11 @@ pub fn redo() {
   if @steps.redo(edit @game) { after_change() }
 }
 
-fn after_change() { @notice = none }
+fn after_change() {
+  @notice = none
+  (played, sign, par) = (@number, @game.sign, @puzzle.par)
+  @saved.change(it => {
+    it.last_house = played
+    it.record(played, sign, par)
+  })
+}

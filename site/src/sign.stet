@@ -102,6 +102,8 @@ fn ripple(edit walls: List<Wall>, history: History, from: Room) {
 
 // Hangs the first text, and makes whatever repairs the later walls need to show the others.
 pub fn Sign.showing(history: History, texts: [Text]) -> Sign {
+  claim result.history == history
+
   var sign = Sign(history)
   for room in 0..min(texts.size, room_count) {
     for peg, letter in letters_of(texts[room]) { sign.put(Spot { room, peg }, letter) }

@@ -7,7 +7,10 @@ import ./sign { History, Sign, room_count }
 import ./solver { Routes, solve }
 import ./words
 
-pub type HouseNumber = Int where it >= 1
+// A longer number wouldn't fit on the gable.
+pub const last_number = 99_999
+
+pub type HouseNumber = Int where 1 <= it <= last_number
 
 // The allowance is enough for about one in this many of the everyday first words.
 pub table Difficulty | label: Str | one_in: Int {
