@@ -1,6 +1,6 @@
 @import "stet/look";
 
-@palette { color: #ffcf6b }
+@palette { color: #ffcf6b; gray: cool }
 
 :root {
   color-scheme: dark;
@@ -27,6 +27,16 @@ main {
   overflow-x: clip;
   isolation: isolate;
 }
+
+button:not(.plain, .ghost, .primary) { background: #3b3e6e; }
+button:not(.plain, .ghost, .primary):hover { background: #4a4e88; }
+button.ghost { color: #d9d7f2; }
+
+h2 { font-family: var(--font-heading); }
+
+dialog { border: 1px solid #ffffff1c; background: var(--panel); }
+dialog header { display: flex; align-items: center; justify-content: space-between; }
+dialog h2 { margin: 0; color: var(--lamplight); font-size: 28px; font-style: italic; font-weight: 400; }
 
 .toasts { --toasts-inset: 1rem 1rem auto auto; }
 

@@ -3,9 +3,10 @@ import ./decade { decade_of }
 import ./game { Game, Refusal }
 import ./sign { Repair, Spot }
 
-pub fn next_step(game: Game, selected: Spot) -> Text {
+pub fn next_step(game: Game, selected: Spot, par: Int) -> Text {
   walls = game.sign.walls
-  room = walls.find_where(wall => not wall.is_lit()) else return "Every room shows a word."
+  room =
+    walls.find_where(wall => not wall.is_lit()) else return praise(game.sign.repair_count(), par)
   if not walls[0].is_full() {
     return "Spell a {walls[0].pegs.size}-letter word in the 1950s, and see what the years do to it."
   }
@@ -21,6 +22,22 @@ pub fn next_step(game: Game, selected: Spot) -> Text {
   }
 
   "{walls[room].text()} isn't in the word list. {remedy}"
+}
+
+fn praise(used: Int, par: Int) -> Text {
+  verdict = if used > par {
+    "For a star, find a way with {count_repairs(par)}."
+  } else if used == par {
+    "That matches the game's best."
+  } else {
+    "That beats the game's best with everyday words!"
+  }
+
+  "You lit the house with {count_repairs(used)}. {verdict}"
+}
+
+pub fn count_repairs(count: Int) -> Text {
+  if count == 0 { "no repairs" } else { count.with_noun("repair", "repairs") }
 }
 
 pub table explain_refusal(refusal: Refusal) -> Str {

@@ -5,6 +5,9 @@ h1 em { display: block; color: var(--lamplight); }
 
 .tagline { margin: 0; color: var(--faint); font-size: 15px; }
 
+nav { display: flex; align-items: center; }
+.difficulty { flex: 1; margin-left: 12px; color: var(--faint); font-size: 14px; }
+
 @media (width < 900px) {
   header { gap: 4px; padding: 10px 10px 0; }
   h1 { font-size: 26px; text-align: center; }

@@ -7,7 +7,7 @@ import ./accident { Letter }
 import ./advice
 import ./game { Game }
 import ./cursor { Direction, moved }
-import ./progress { Progress }
+import ./progress { Progress, earns_star }
 import ./sign { Spot }
 import ./street { HouseNumber, house_at }
 
@@ -27,8 +27,9 @@ var steps = History<Game>.new()
 // It's shown in place of the usual advice, until the player's next move.
 pub var notice: Text? = none
 
-pub live message = @notice else advice.next_step(@game, @selected)
+pub live message = @notice else advice.next_step(@game, @selected, @puzzle.par)
 pub live is_lit = @game.sign.is_lit()
+pub live has_star = earns_star(@game.sign, @puzzle.par)
 pub live can_undo = @steps.can_undo()
 pub live can_redo = @steps.can_redo()
 
@@ -41,6 +42,15 @@ fn load_game() {
   @steps.clear()
   select(first_peg)
 }
+
+pub fn open_house(chosen: HouseNumber) {
+  @number = chosen
+  load_game()
+  @saved.change(it => it.last_house = chosen)
+  router.replace("?house={chosen}")
+}
+
+pub fn open_next_house() { open_house(HouseNumber.of(@number + 1) else 1) }
 
 fn follow_other_tab() {
   if saved_game() != @game { load_game() }

@@ -1,9 +1,8 @@
 // What's remembered from one visit to the next.
 import json { Json }
 import ./sign { Sign }
-import ./street { HouseNumber }
+import ./street { HouseNumber, first_houses }
 
-// A star is for lighting a house with no more repairs than its par.
 pub data Win { words: List<Text>, repairs: Int, has_star: Bool }
 pub Win is Json
 
@@ -15,6 +14,15 @@ pub data Progress { last_house: HouseNumber = 1, visits: Map<Int, Visit> = Map()
 pub Progress is Json
 
 pub fn Progress.visit(self, number: HouseNumber) -> Visit { @visits.get(number) else Visit {} }
+
+// The first houses, and then any others that have been played.
+pub fn Progress.known_houses(self) -> List<HouseNumber> {
+  first = List.filled_by(first_houses.size, index => index + 1)
+  others = @visits.keys().filter(number => number > first_houses.size)
+  (first + others).filter_map(number => HouseNumber.of(number))
+}
+
+pub fn earns_star(sign: Sign, par: Int) -> Bool { sign.is_lit() and sign.repair_count() <= par }
 
 pub fn Progress.record(edit self, number: HouseNumber, sign: Sign, par: Int) {
   // Playing on never loses a win or makes it worse, in this house or any other.
@@ -29,6 +37,6 @@ pub fn Progress.record(edit self, number: HouseNumber, sign: Sign, par: Int) {
   repairs = sign.repair_count()
   if visit.best is some(best) and best.repairs <= repairs { return }
   if sign.is_lit() {
-    visit.best = Win { words: sign.texts(), repairs, has_star: repairs <= par }
+    visit.best = Win { words: sign.texts(), repairs, has_star: earns_star(sign, par) }
   }
 }

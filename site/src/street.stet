@@ -1,6 +1,7 @@
 // Memory Lane. Its first houses were chosen by hand, and each of the others is made from its
 // number, so that a number means the same puzzle to everyone.
 import random
+import time
 import ./accident { Accident }
 import ./game { Game }
 import ./sign { History, Sign, room_count }
@@ -53,6 +54,13 @@ pub fn house_at(number: HouseNumber) -> House {
     if is_worth_playing(history) { return House { name, difficulty: :fair, history } }
   }
 }
+
+// Turns any number into that of a house beyond the first ones.
+pub fn numbered_house(seed: Int) -> HouseNumber {
+  first_houses.size + 1 + seed.floor_mod(last_number - first_houses.size)
+}
+
+pub fn house_of_the_day(date: time.Date) -> HouseNumber { numbered_house(date.day_number()) }
 
 fn random_history(edit rng: random.Rng) -> History {
   first_size = rng.between(words.shortest, words.longest)

@@ -1,4 +1,5 @@
 .workbench {
+  --tray-height: 170px;
   grid-area: workbench;
   align-self: start;
   display: grid;
@@ -35,7 +36,7 @@ p { margin: 0; }
 .advice { min-height: 4.05em; font-family: var(--font-heading); font-size: 18px; line-height: 1.35; }
 .notice { color: var(--lamplight); }
 
-.tray { display: grid; gap: 8px; }
+.tray { display: grid; gap: 8px; min-height: var(--tray-height); }
 .tray small { color: var(--faint); text-align: center; }
 .keys { display: flex; justify-content: center; gap: 4px; }
 
@@ -61,7 +62,7 @@ p { margin: 0; }
 .erase { width: calc(20% - 3.2px); font-size: 14px; }
 
 @media (width < 900px) {
-  .workbench { gap: 4px; padding: 4px 8px 12px; border-radius: 16px 16px 0 0; }
+  .workbench { --tray-height: 128px; gap: 4px; padding: 4px 8px 12px; border-radius: 16px 16px 0 0; }
   .advice { min-height: 2.7em; font-size: 15px; }
   .tray { gap: 7px; }
   .tray small { display: none; }

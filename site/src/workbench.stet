@@ -1,7 +1,9 @@
 // The repairs that are left, a word of advice, and a tray of letters.
 import icons { Icon }
 import ./accident { Letter }
+import ./celebration { Celebration }
 import ./play
+import ./controls { Tool }
 
 const key_rows: List<Text> = ["QWERTYUIOP", "ASDFGHJKL", "ZXCVBNM"]
 
@@ -14,7 +16,7 @@ pub view Workbench() {
       <Tool label="Start over" icon={icons.paint_roller} on.click={play.start_over()}/>
     </div>
     <p class="advice" class.notice={play.notice is not none} role="status">{play.message}</p>
-    <LetterTray/>
+    if play.is_lit { <Celebration/> } else { <LetterTray/> }
   </section>
 }
 
@@ -25,10 +27,6 @@ view Repairs(left: Int, allowance: Int) {
     }
     <span class="count">"{left} of {allowance.with_noun("repair", "repairs")} left"</span>
   </p>
-}
-
-pub view Tool(label: Str, icon: icons.Drawing, ...button) {
-  <button class="ghost icon" aria-label={label} data-tip={label} ...><Icon name={icon}/></button>
 }
 
 view LetterTray() {

@@ -1,0 +1,80 @@
+import test_tabs { BrowserTab, css, open_tab, wait }
+import ./helpers { message, repair, selected, spell, walls }
+
+with test_tabs
+
+fn roof(tab: BrowserTab) -> Text { tab.texts(css(".roof text")).join(" ") }
+
+fn light_with_one_repair(tab: BrowserTab) {
+  spell(tab, "poet")
+  repair(tab, 2, 1, "o")
+}
+
+test "a win lights the house on the lane, and a star needs par" {
+  tab = open_tab("/")
+  light_with_one_repair(tab)
+  expect message(tab) == "You lit the house with 1 repair. For a star, find a way with no repairs."
+  expect tab.is_visible("Every light is on!") and tab.is_visible("POET › PET › TOP › TOPS › STOPS")
+  tab.click("Houses")
+  expect tab.texts(css(".plot.lit small")) == ["POET PET TOP TOPS STOPS"]
+  expect tab.count(css(".plot")) == 12 and tab.count(css(".star")) == 0
+}
+
+test "a better win replaces the best, and a worse one doesn't" {
+  tab = open_tab("/")
+  light_with_one_repair(tab)
+  tab.click("Play again")
+  spell(tab, "beat")
+  expect tab.is_visible("★ A perfect house! ★")
+  tab.click("Play again")
+  light_with_one_repair(tab)
+  tab.click("Houses")
+  expect tab.texts(css(".plot.lit small")) == ["BEAT BAT TAB TABS STABS"]
+  expect tab.count(css(".star")) == 1
+}
+
+test "the next house starts afresh, and the last one is as it was left" {
+  tab = open_tab("/")
+  spell(tab, "beat")
+  tab.click("Next house")
+  expect roof(tab) == "No. 2 The Nook" and tab.address() == "/?house=2"
+  expect walls(tab) == "___ S___ S__ S__S S__S"
+  expect tab.is_disabled("Undo") and selected(tab) == "1950s, letter 1: bare"
+  spell(tab, "p")
+  expect walls(tab).starts_with("P__")
+  tab.click("Houses")
+  tab.click(css(".plot:first-child"))
+  expect walls(tab) == "BEAT BAT TAB TABS STABS"
+}
+
+test "typing while the lane is open leaves the walls alone" {
+  tab = open_tab("/")
+  tab.click("Houses")
+  spell(tab, "x")
+  tab.press("escape")
+  spell(tab, "b")
+  expect walls(tab).starts_with("B___")
+}
+
+test "today's house changes overnight, and joins the lane once it's been played" {
+  tab = open_tab("/")
+  for label in ["Houses", "Today's house", "A", "Houses"] { tab.click(label) }
+  today = roof(tab)
+  expect tab.count(css(".plot")) == 13
+  tab.click("Any house")
+  expect roof(tab) != today
+  for label in ["Houses", "Today's house"] { tab.click(label) }
+  expect roof(tab) == today and walls(tab).starts_with("A_")
+  wait(24h)
+  for label in ["Houses", "Today's house"] { tab.click(label) }
+  expect roof(tab) != today
+}
+
+test "sharing copies a link to the house, without its words" {
+  tab = open_tab("/")
+  light_with_one_repair(tab)
+  tab.click("Share")
+  copied = tab.copied() else ""
+  expect copied.starts_with("I lit Rose Cottage with 1 repair. Can you? http")
+  expect copied.ends_with("/?house=1") and not copied.contains("POET")
+}
