@@ -1,6 +1,7 @@
 // What the page tells the player.
 import ./decade { decade_of }
 import ./game { Game, Refusal }
+import ./hint { Hint }
 import ./sign { Repair, Spot }
 
 pub fn next_step(game: Game, selected: Spot, par: Int) -> Text {
@@ -47,4 +48,16 @@ pub table explain_refusal(refusal: Refusal) -> Str {
 
 pub fn explain_refund(repair: Repair) -> Text {
   "Repair refunded: that {Char(repair.was)} no longer reaches the {decade_of(repair.spot.room).label}."
+}
+
+pub fn explain_hint(hint: Hint, game: Game) -> Text {
+  first_wall = game.sign.walls[0]
+  match hint {
+    :start_with(word) if first_wall.is_lit() =>
+      "{first_wall.text()} needs more repairs than this house allows. Try starting with {word}."
+    :start_with(word) => "Try starting with {word}."
+    :take_back(spot) =>
+      "Press Erase to take back the selected repair in the {decade_of(spot.room).label}."
+    :repair(spot, word) => "Aim for {word} in the {decade_of(spot.room).label}: change the selected letter to {Char(word[spot.peg])}."
+  }
 }

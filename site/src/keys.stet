@@ -5,7 +5,7 @@ import ./cursor { Direction }
 import ./play
 import ./room { peg_id }
 
-pub type Action = move(Direction) | erase | undo | redo
+pub type Action = move(Direction) | erase | hint | undo | redo
 
 pub const commands: List<Command<Action>> = [
   Command { id: :move(:left), label: "Previous letter", keys: "left" },
@@ -13,6 +13,7 @@ pub const commands: List<Command<Action>> = [
   Command { id: :move(:up), label: "Earlier decade", keys: "up" },
   Command { id: :move(:down), label: "Later decade", keys: "down" },
   Command { id: :erase, label: "Take down a letter or a repair", keys: "backspace" },
+  Command { id: :hint, label: "Hint", keys: "?" },
   Command { id: :undo, label: "Undo", keys: "mod+z" },
   Command { id: :redo, label: "Redo", keys: "mod+shift+z" },
 ]
@@ -27,6 +28,7 @@ pub fn press(event: KeyEvent) {
     match @listener.press(event, commands) else return {
       :move(direction) => play.move(direction)
       :erase => play.erase()
+      :hint => play.ask_for_hint()
       :undo => play.undo()
       :redo => play.redo()
     }

@@ -7,6 +7,7 @@ import ./accident { Letter }
 import ./advice
 import ./game { Game }
 import ./cursor { Direction, moved }
+import ./hint { hint_for }
 import ./progress { Progress, earns_star }
 import ./sign { Spot }
 import ./street { HouseNumber, house_at }
@@ -85,6 +86,12 @@ fn put(letter: Letter?) {
 
   end_step(before)
   for repair in refunded { toasts.show(advice.explain_refund(repair)) }
+}
+
+pub fn ask_for_hint() {
+  hint = hint_for(@game, @puzzle.routes) else return
+  select(hint.spot())
+  @notice = advice.explain_hint(hint, @game)
 }
 
 pub fn start_over() {

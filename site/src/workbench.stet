@@ -11,6 +11,12 @@ pub view Workbench() {
   <section class="workbench" aria-label="Workbench">
     <div class="tools">
       <Repairs left={play.game.repairs_left()} allowance={play.game.allowance()}/>
+      <Tool
+        label="Hint"
+        icon={icons.lightbulb}
+        disabled={play.is_lit}
+        on.click={play.ask_for_hint()}
+      />
       <Tool label="Undo" icon={icons.undo_2} disabled={not play.can_undo} on.click={play.undo()}/>
       <Tool label="Redo" icon={icons.redo_2} disabled={not play.can_redo} on.click={play.redo()}/>
       <Tool label="Start over" icon={icons.paint_roller} on.click={play.start_over()}/>

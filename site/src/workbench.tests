@@ -72,3 +72,27 @@ test "starting over twice takes one Undo" {
   tab.click("Undo")
   expect walls(tab) == "BOLD BLD DLB DLBS XDLBS"
 }
+
+test "a hint keeps the player's own word, and selects the repair that's wasted" {
+  tab = open_tab("/")
+  spell(tab, "poet")
+  repair(tab, 4, 2, "q")
+  tab.click("Hint")
+  expect message(tab) == "Press Erase to take back the selected repair in the 1990s."
+  tab.click("Erase")
+  expect repairs_left(tab) == 2
+}
+
+test "a hint says when the first word can't work, and offers one that can" {
+  tab = open_tab("/?house=9")
+  tab.click("Hint")
+  expect message(tab) == "Try starting with BEAT."
+  spell(tab, "jazz")
+  tab.click("Hint")
+  expect message(tab) == "JAZZ needs more repairs than this house allows. Try starting with BEAT."
+  spell(tab, "beat")
+  tab.press("?")
+  expect message(tab) == "Aim for TEAM in the 1960s: change the selected letter to M."
+  tab.press("m")
+  expect walls(tab) == "BEAT TEAM STEAM STEM STEMS" and tab.is_disabled("Hint")
+}

@@ -1,0 +1,44 @@
+import random
+import ./accident { Letter, letters_of }
+import ./street { house_at }
+import ./words
+
+fn hang(edit game: Game, word: Str) {
+  for peg, letter in letters_of(word) { _ = game.put(Spot { room: 0, peg }, letter) }
+}
+
+fn follow(edit game: Game, hint: Hint) {
+  match hint {
+    :start_with(word) => hang(edit game, word)
+    :take_back(spot) => _ = game.put(spot, none)
+    :repair(spot, word) => _ = game.put(spot, Letter.of(word[spot.peg]))
+  }
+}
+
+// Hangs any word, and makes a few repairs, which light their rooms where they can.
+fn muddle(edit game: Game, first_words: [Text], edit rng: random.Rng) {
+  hang(edit game, first_words[rng.below(first_words.size)])
+  for _ in 0..rng.between(0, game.allowance()) {
+    room = rng.between(1, 4)
+    spot = Spot { room, peg: rng.below(game.sign.walls[room].pegs.size) }
+    _ = game.put(spot, rng.choice(game.helpful_letters(spot)) else 'Q')
+  }
+}
+
+test "following the hints lights the house from any muddle, and no hint is refused" {
+  number = each(1..=14)
+  puzzle = house_at(number).puzzle()
+  first_words = words.of_size(house_at(number).history.size)
+  var rng = random.new(number)
+  for _ in 0..40 {
+    var game = copy puzzle.fresh_game
+    muddle(edit game, first_words, edit rng)
+
+    // At worst there's a new first word, and then each repair is taken back and made again.
+    for _ in 0..1 + 2 * game.allowance() {
+      if hint_for(game, puzzle.routes) is some(hint) { follow(edit game, hint) }
+    }
+
+    expect game.sign.is_lit() and hint_for(game, puzzle.routes) is none
+  }
+}
