@@ -39,10 +39,14 @@ dialog header { display: flex; align-items: center; justify-content: space-betwe
 dialog h2 { margin: 0; color: var(--lamplight); font-size: 28px; font-style: italic; font-weight: 400; }
 
 .toasts { --toasts-inset: 1rem 1rem auto auto; }
+.toast { border: 1px solid var(--lamplight); background: var(--panel); }
 
 @media (width < 900px) {
   /* A phone shows only the middle of each room, so that the letters stay large enough to tap. */
-  :root { --u: min(100vw / 580, 0.9px); scroll-padding-bottom: 250px; }
+  :root {
+    --u: min(100vw / 580, max(0.53px, (100svh - 282px) / 835));
+    scroll-padding-bottom: 250px;
+  }
 
   main { grid-template: "masthead" auto "house" 1fr "workbench" auto / min(100%, 744 * var(--u)); }
 }

@@ -9,7 +9,7 @@ pub fn next_step(game: Game, selected: Spot, par: Int) -> Text {
   room =
     walls.find_where(wall => not wall.is_lit()) else return praise(game.sign.repair_count(), par)
   if not walls[0].is_full() {
-    return "Spell a {walls[0].pegs.size}-letter word in the 1950s, and see what the years do to it."
+    return "Spell a {walls[0].pegs.size}-letter word in the 1950s. Can you keep a real word on the wall for five decades?"
   }
 
   remedy = if room == 0 {

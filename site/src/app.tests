@@ -76,3 +76,25 @@ test "the house lights up only while all five walls are words" {
   repair(tab, 0, 1, "x")
   expect lit_rooms(tab).size == 4 and tab.count(css(".roof.lit, .firework")) == 0
 }
+
+test "the rules open and close" {
+  tab = open_tab("/")
+  tab.click("How to play")
+  expect tab.has_text(css("dialog"), "the repair is refunded")
+  tab.click("Close")
+  expect tab.count(css("dialog")) == 0
+}
+
+test "all five rooms and the tray fit a phone, a tablet and a laptop" {
+  tab = open_tab("/?house=11")
+  for (width, height) in [(360, 740), (768, 1024), (1366, 660)] {
+    tab.resize(width, height)
+    expect not tab.overflows_horizontally(css("html"))
+    workbench = tab.bounding_box(css(".workbench"))
+    expect workbench.y + workbench.height <= F64(height)
+    for room in tab.bounding_boxes(css(".room")) {
+      expect room.x >= 0.0 and room.x + room.width <= F64(width)
+      expect room.y + room.height <= F64(height) and not room.overlaps(workbench)
+    }
+  }
+}

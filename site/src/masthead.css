@@ -9,8 +9,8 @@ nav { display: flex; align-items: center; }
 .difficulty { flex: 1; margin-left: 12px; color: var(--faint); font-size: 14px; }
 
 @media (width < 900px) {
-  header { gap: 4px; padding: 10px 10px 0; }
-  h1 { font-size: 26px; text-align: center; }
+  header { display: flex; align-items: center; justify-content: space-between; gap: 4px; padding: 6px 6px 0 12px; }
+  h1 { font-size: min(5.8vw, 32px); }
   h1 em { display: inline; }
-  .tagline { font-size: 13px; line-height: 1.3; text-align: center; text-wrap: balance; }
+  .tagline, .difficulty, .label { display: none; }
 }

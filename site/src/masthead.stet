@@ -1,9 +1,12 @@
 import icons { Icon }
+import ./controls { Tool }
+import ./help { Help }
 import ./lane { Lane }
 import ./play
 
 pub view Masthead() {
   var shows_lane = false
+  var shows_help = false
 
   <header>
     <h1>"One Sign, " <em>"Five Decades"</em></h1>
@@ -12,9 +15,13 @@ pub view Masthead() {
       "Leave a real word in every room, and the house lights up."
     </p>
     <nav>
-      <button on.click={@shows_lane = true}><Icon name={icons.house}/>"Houses"</button>
+      <button aria-label="Houses" on.click={@shows_lane = true}>
+        <Icon name={icons.house}/><span class="label">"Houses"</span>
+      </button>
       <span class="difficulty">"No. {play.number} · {play.house.difficulty.label}"</span>
+      <Tool label="How to play" icon={icons.circle_question_mark} on.click={@shows_help = true}/>
     </nav>
   </header>
+  if @shows_help { <Help on.close={@shows_help = false}/> }
   if @shows_lane { <Lane on.close={@shows_lane = false}/> }
 }

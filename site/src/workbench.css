@@ -63,7 +63,7 @@ p { margin: 0; }
 
 @media (width < 900px) {
   .workbench { --tray-height: 128px; gap: 4px; padding: 4px 8px 12px; border-radius: 16px 16px 0 0; }
-  .advice { min-height: 2.7em; font-size: 15px; }
+  .advice { min-height: 2.9em; font-size: min(15px, 3.9vw); }
   .tray { gap: 7px; }
   .tray small { display: none; }
   .key { height: 38px; }
