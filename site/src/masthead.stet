@@ -2,6 +2,7 @@ import icons { Icon }
 import ./controls { Tool }
 import ./help { Help }
 import ./lane { Lane }
+import ./music_box
 import ./play
 
 pub view Masthead() {
@@ -19,6 +20,11 @@ pub view Masthead() {
         <Icon name={icons.house}/><span class="label">"Houses"</span>
       </button>
       <span class="difficulty">"No. {play.number} · {play.house.difficulty.label}"</span>
+      <Tool
+        label={if music_box.is_muted { "Unmute" } else { "Mute" }}
+        icon={if music_box.is_muted { icons.volume_x } else { icons.volume_2 }}
+        on.click={music_box.toggle()}
+      />
       <Tool label="How to play" icon={icons.circle_question_mark} on.click={@shows_help = true}/>
     </nav>
   </header>

@@ -8,9 +8,11 @@ import ./advice
 import ./game { Game }
 import ./cursor { Direction, moved }
 import ./hint { hint_for }
+import ./music_box
 import ./progress { Progress, earns_star }
 import ./sign { Spot }
 import ./street { HouseNumber, house_at }
+import ./tune { tune_for }
 
 const first_peg = Spot { room: 0, peg: 0 }
 
@@ -103,6 +105,7 @@ pub fn start_over() {
 
 fn end_step(before: Game) {
   if @game != before { @steps.record(before) }
+  music_box.play(tune_for(before.sign, @game.sign))
   after_change()
 }
 

@@ -47,3 +47,11 @@ test "the game goes on when nothing can be saved" {
   spell(tab, "bold")
   expect walls(tab).starts_with("BOLD")
 }
+
+test "muting is remembered" {
+  tab = open_tab("/")
+  tab.click("Mute")
+  tab.reload()
+  tab.click("Unmute")
+  expect tab.is_visible("Mute")
+}
