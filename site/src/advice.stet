@@ -46,8 +46,12 @@ pub table explain_refusal(refusal: Refusal) -> Str {
   :no_repairs_left => "You have no repairs left. To take one back, select it and press Erase."
 }
 
+pub const nothing_to_erase =
+  "This letter has no repair to take back. To respell the word, select the 1950s."
+
 pub fn explain_refund(repair: Repair) -> Text {
-  "Repair refunded: that {Char(repair.was)} no longer reaches the {decade_of(repair.spot.room).label}."
+  decade = decade_of(repair.spot.room).label
+  "Repair refunded: that “{Char(repair.was)}” no longer reaches the {decade}."
 }
 
 pub fn explain_hint(hint: Hint, game: Game) -> Text {

@@ -98,3 +98,14 @@ test "all five rooms and the tray fit a phone, a tablet and a laptop" {
     }
   }
 }
+
+fn drawn(tab: BrowserTab, inside: Str) -> Text? { tab.attribute(css("{inside} .face"), "d") }
+
+test "the wood that's drawn is the letter after any repair, or the one that fell" {
+  (letter_l, letter_t) = ("M18 12V59H46", "M12 12H48M30 12V59")
+  tab = open_tab("/")
+  spell(tab, "blob")
+  repair(tab, 1, 2, "t")
+  expect drawn(tab, "#peg-0-1") == letter_l and drawn(tab, ".fallen") == letter_l
+  expect drawn(tab, "#peg-1-2") == letter_t and drawn(tab, "#peg-4-1") == letter_t
+}

@@ -75,7 +75,13 @@ pub fn write(letter: Letter) {
 }
 
 pub fn erase() {
-  if @selected.room == 0 and @game.sign.peg(@selected).found is none { move(:left) }
+  peg = @game.sign.peg(@selected)
+  if @selected.room > 0 and peg.repair is none {
+    @notice = advice.nothing_to_erase
+    return
+  }
+
+  if peg.found is none { move(:left) }
   put(none)
 }
 

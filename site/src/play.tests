@@ -55,3 +55,10 @@ test "muting is remembered" {
   tab.click("Unmute")
   expect tab.is_visible("Mute")
 }
+
+test "clicking and typing at random never breaks the page" {
+  set_time_limit(120s)
+  tab = open_tab("/")
+  spell(tab, "poet")
+  tab.run_random_steps(80)
+}

@@ -20,6 +20,7 @@ test "a repair is counted once, changes only later rooms, and can be taken back"
   expect tab.texts(css(".tag")) == ["was L"]
   for _ in 0..2 { tab.click("Erase") }
   expect walls(tab) == "BOLD BLD DLB DLBS SDLBS" and repairs_left(tab) == 2
+  expect message(tab).starts_with("This letter has no repair to take back.")
 }
 
 test "a repair to a bare peg, or beyond the allowance, is refused with a reason" {
@@ -43,7 +44,7 @@ test "a repair is refunded when its letter goes, and Undo brings both back" {
   spell(tab, "wi")
   expect repairs_left(tab) == 1 and tab.count(css(".toast")) == 0
   spell(tab, "n")
-  expect tab.is_visible("Repair refunded: that L no longer reaches the 1960s.")
+  expect tab.is_visible("Repair refunded: that “L” no longer reaches the 1960s.")
   expect walls(tab).starts_with("WIND WND") and repairs_left(tab) == 2
   tab.press("ctrl+z")
   expect walls(tab).starts_with("WILD WAD") and repairs_left(tab) == 1
