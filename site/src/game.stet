@@ -49,6 +49,9 @@ pub fn Game.put(edit self, spot: Spot, letter: Letter?) -> List<Repair> {
   // Nobody is ever stuck: respelling the first word and taking a repair back are always allowed.
   claim if spot.room == 0 or letter is none { succeeds }
 
+  // A repair that's left can be spent on any letter.
+  claim if old @repairs_left() > 0 and (old @sign).peg(spot).found is not none { succeeds }
+
   if spot.room > 0 and letter is not none and @sign.peg(spot).found is none {
     fail Refusal.bare_peg
   }

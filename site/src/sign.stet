@@ -70,6 +70,8 @@ pub fn Sign.put(edit self, spot: Spot, letter: Letter?) {
     keeps_surviving_repairs((old @walls)[room], @walls[room])
   }
 
+  // A change costs at most one repair, and respelling or taking back costs none.
+  claim @repair_count() <= old @repair_count() + 1
   claim if spot.room == 0 or letter is none { @repair_count() <= old @repair_count() }
 
   spec earlier = @walls
@@ -78,6 +80,14 @@ pub fn Sign.put(edit self, spot: Spot, letter: Letter?) {
   }
 
   ripple(edit @walls, @history, from: spot.room)
+
+  prove every room in spot.room + 1..room_count {
+    @walls[room].repair_count() <= earlier[room].repair_count()
+  } by {
+    repairs_dont_grow(earlier[room].pegs, @walls[room].pegs)
+  }
+
+  prove @walls[spot.room].repair_count() <= earlier[spot.room].repair_count() + 1
   if spot.room == 0 or letter is none {
     prove every room in 0..room_count {
       @walls[room].repair_count() <= earlier[room].repair_count()
