@@ -5,8 +5,8 @@ import extra/undo { History }
 import widgets/toasts
 import ./accident { Letter }
 import ./advice
-import ./game { Game }
 import ./cursor { Direction, moved }
+import ./game { Game }
 import ./hint { hint_for }
 import ./music_box
 import ./progress { Progress, earns_star }

@@ -66,6 +66,7 @@ pub fn Sign.put(edit self, spot: Spot, letter: Letter?) {
     }
   }
 
+  // A later repair is dropped exactly when its letter is no longer there.
   claim every room in spot.room + 1..room_count {
     keeps_surviving_repairs((old @walls)[room], @walls[room])
   }
@@ -81,6 +82,7 @@ pub fn Sign.put(edit self, spot: Spot, letter: Letter?) {
 
   ripple(edit @walls, @history, from: spot.room)
 
+  // The cost is proved a wall at a time. Only the changed one can gain a repair.
   prove every room in spot.room + 1..room_count {
     @walls[room].repair_count() <= earlier[room].repair_count()
   } by {
@@ -89,11 +91,7 @@ pub fn Sign.put(edit self, spot: Spot, letter: Letter?) {
 
   prove @walls[spot.room].repair_count() <= earlier[spot.room].repair_count() + 1
   if spot.room == 0 or letter is none {
-    prove every room in 0..room_count {
-      @walls[room].repair_count() <= earlier[room].repair_count()
-    } by {
-      repairs_dont_grow(earlier[room].pegs, @walls[room].pegs)
-    }
+    proof repairs_dont_grow(earlier[spot.room].pegs, @walls[spot.room].pegs)
   }
 }
 
