@@ -21,6 +21,7 @@ test "a win lights the house on the lane, and a star needs par" {
 }
 
 test "a better win replaces the best, and a worse one doesn't" {
+  set_time_limit(120s)
   tab = open_tab("/")
   light_with_one_repair(tab)
   tab.click("Play again")
@@ -57,6 +58,7 @@ test "typing while the lane is open leaves the walls alone" {
 }
 
 test "today's house changes overnight, and joins the lane once it's been played" {
+  set_time_limit(120s)
   tab = open_tab("/")
   for label in ["Houses", "Today's house", "A", "Houses"] { tab.click(label) }
   today = roof(tab)

@@ -13,4 +13,5 @@ nav { display: flex; align-items: center; }
   h1 { font-size: min(5.4vw, 32px); }
   h1 em { display: inline; }
   .tagline, .difficulty, .label { display: none; }
+  nav button { width: 32px; padding: 0; }
 }

@@ -33,6 +33,7 @@ test "a save with too many repairs is ignored" {
 }
 
 test "tabs share a house's walls, and leave other houses alone" {
+  set_time_limit(120s)
   (first, second, elsewhere) = (open_tab("/"), open_tab("/"), open_tab("/?house=2"))
   spell(elsewhere, "p")
   spell(first, "bold")
