@@ -109,3 +109,14 @@ test "the wood that's drawn is the letter after any repair, or the one that fell
   expect drawn(tab, "#peg-0-1") == letter_l and drawn(tab, ".fallen") == letter_l
   expect drawn(tab, "#peg-1-2") == letter_t and drawn(tab, "#peg-4-1") == letter_t
 }
+
+test "a letter keeps its color, and the selected letter's thread is the one highlighted" {
+  green = "#4aa345"
+  tab = open_tab("/")
+  tab.click("1970s, letter 2: bare")
+  for id in ["0-2", "1-1", "2-1", "3-1", "4-2"] {
+    expect tab.count(css("#peg-{id}[style*='{green}']")) == 1
+  }
+
+  expect tab.count(css(".traced")) == 4 and tab.count(css(".traced[style*='{green}']")) == 4
+}
