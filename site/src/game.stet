@@ -1,7 +1,6 @@
 // One try at one house: the player's sign, and the allowance of repairs that it has to stay within.
 import ./accident { Letter }
-import ./sign { Repair, Sign, Spot, room_count }
-import ./wall { keeps_surviving_repairs }
+import ./sign { Repair, Sign, Spot, is_change, is_free }
 
 pub type Refusal = bare_peg | no_repairs_left
 
@@ -39,26 +38,32 @@ pub fn Game.put(edit self, spot: Spot, letter: Letter?) -> List<Repair> {
   require spot.peg < @sign.walls[spot.room].pegs.size
   claim @solution == old @solution
   claim if fails { identical(self, old self) }
-  claim every room in 0..spot.room { @sign.walls[room] == (old @sign).walls[room] }
-  claim every room in spot.room + 1..room_count {
-    keeps_surviving_repairs((old @sign).walls[room], @sign.walls[room])
+  claim if succeeds { is_change(old @sign, @sign, spot, letter) }
+
+  // The peg shows what was asked for. Erase leaves it bare, or as its decade found it.
+  spec peg = (old @sign).peg(spot)
+  claim if succeeds {
+    @sign.peg(spot).letter() == if spot.room > 0 and letter is none { peg.found } else { letter }
   }
 
-  claim if succeeds and letter is not none { @sign.peg(spot).letter() == letter }
+  // There are just two reasons to refuse a move, and the one that's given is true.
+  spec is_bare = spot.room > 0 and letter is not none and peg.found is none
+  spec is_too_dear = (old @sign).changed(spot, letter).repair_count() > old @allowance()
+  claim (fails Refusal.bare_peg) == is_bare
+  claim (fails Refusal.no_repairs_left) == (is_too_dear and not is_bare)
 
-  // Nobody is ever stuck: respelling the first word and taking a repair back are always allowed.
-  claim if spot.room == 0 or letter is none { succeeds }
+  // Nobody is ever stuck, even with no repairs left.
+  claim if is_free(old @sign, spot, letter) { succeeds }
 
   // A repair that's left can be spent on any letter.
-  claim if old @repairs_left() > 0 and (old @sign).peg(spot).found is not none { succeeds }
+  claim if old @repairs_left() > 0 and peg.found is not none { succeeds }
 
   if spot.room > 0 and letter is not none and @sign.peg(spot).found is none {
     fail Refusal.bare_peg
   }
 
   // The change is tried first, since a repair that it refunds can pay for it.
-  var changed = @sign
-  changed.put(spot, letter)
+  changed = @sign.changed(spot, letter)
   if changed.repair_count() > @allowance() { fail Refusal.no_repairs_left }
 
   kept = changed.repairs()

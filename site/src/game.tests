@@ -35,7 +35,8 @@ test "with no repairs left, a new one is refused but an old one can be recarved"
 
 test "putting back the letter that was found costs nothing" {
   var game = spent_game()
-  _ = game.put(late, each(none, some('R')))
+  expect game.put(late, each(none, some('R'))) == []
+  expect game.sign.texts() == ["CART", "ART", "ARTS", "RATS", "RAT"]
   expect game.repairs_left() == 1
 }
 

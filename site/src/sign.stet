@@ -45,35 +45,43 @@ pub fn Sign.new(history: History) -> Sign {
   Sign { history, walls }
 }
 
+// All that putting `letter` at `spot` does to a sign. The claims on Sign settle the rest.
+pub spec fn is_change(before: Sign, after: Sign, spot: Spot, letter: Letter?) -> Bool {
+  after.history == before.history
+    // A change never affects an earlier decade.
+    and (every room in 0..spot.room { after.walls[room] == before.walls[room] })
+    and changes_one_peg(before.walls[spot.room], after.walls[spot.room], spot, letter)
+    // A later repair is dropped exactly when its letter is no longer there.
+    and every room in spot.room + 1..room_count {
+      keeps_surviving_repairs(before.walls[room], after.walls[room])
+    }
+}
+
+spec fn changes_one_peg(before: Wall, after: Wall, spot: Spot, letter: Letter?) -> Bool {
+  after.pegs.size == before.pegs.size and every index, was in before.pegs {
+    now = after.pegs[index]
+    if index != spot.peg or (spot.room > 0 and was.found is none) {
+      now == was
+    } else if spot.room == 0 {
+      now.found == letter and now.repair is none
+    } else {
+      now.found == was.found and now.repair == if letter == was.found { none } else { letter }
+    }
+  }
+}
+
+// Respelling the first word, taking a repair back and recarving one never cost a repair.
+pub spec fn is_free(sign: Sign, spot: Spot, letter: Letter?) -> Bool {
+  peg = sign.walls[spot.room].pegs.get(spot.peg) else return true
+  spot.room == 0 or letter is none or letter == peg.found or peg.repair is not none
+}
+
 // Hangs a letter in the oldest room, or repairs one in a later room. None takes the letter down, or
 // takes the repair back. A later peg that's bare has nothing to repair, and stays bare.
 pub fn Sign.put(edit self, spot: Spot, letter: Letter?) {
-  claim @history == old @history
-
-  // A change never affects an earlier decade.
-  claim every room in 0..spot.room { @walls[room] == (old @walls)[room] }
-
-  // In its own room, it changes the one peg.
-  claim @walls[spot.room].pegs.size == (old @walls)[spot.room].pegs.size
-  claim every index, before in (old @walls)[spot.room].pegs {
-    after = @walls[spot.room].pegs[index]
-    if index != spot.peg or (spot.room > 0 and before.found is none) {
-      after == before
-    } else if spot.room > 0 and letter is none {
-      after.letter() == before.found
-    } else {
-      after.letter() == letter
-    }
-  }
-
-  // A later repair is dropped exactly when its letter is no longer there.
-  claim every room in spot.room + 1..room_count {
-    keeps_surviving_repairs((old @walls)[room], @walls[room])
-  }
-
-  // A change costs at most one repair, and respelling or taking back costs none.
+  claim is_change(old self, self, spot, letter)
   claim @repair_count() <= old @repair_count() + 1
-  claim if spot.room == 0 or letter is none { @repair_count() <= old @repair_count() }
+  claim if is_free(old self, spot, letter) { @repair_count() <= old @repair_count() }
 
   spec earlier = @walls
   if edit @walls[spot.room].pegs.get(spot.peg) is some(peg) {
@@ -83,16 +91,19 @@ pub fn Sign.put(edit self, spot: Spot, letter: Letter?) {
   ripple(edit @walls, @history, from: spot.room)
 
   // The cost is proved a wall at a time. Only the changed one can gain a repair.
-  prove every room in spot.room + 1..room_count {
-    @walls[room].repair_count() <= earlier[room].repair_count()
-  } by {
-    repairs_dont_grow(earlier[room].pegs, @walls[room].pegs)
-  }
-
   prove @walls[spot.room].repair_count() <= earlier[spot.room].repair_count() + 1
-  if spot.room == 0 or letter is none {
-    proof repairs_dont_grow(earlier[spot.room].pegs, @walls[spot.room].pegs)
+  prove if is_free(old self, spot, letter) {
+    @walls[spot.room].repair_count() <= earlier[spot.room].repair_count()
+  } by {
+    repairs_dont_grow(earlier[spot.room].pegs, @walls[spot.room].pegs)
   }
+}
+
+// The sign as it would be after `put`.
+pub fn Sign.changed(self, spot: Spot, letter: Letter?) -> Sign {
+  var changed = self
+  changed.put(spot, letter)
+  changed
 }
 
 fn repaired(found: Letter?, letter: Letter?) -> Peg {
@@ -101,6 +112,13 @@ fn repaired(found: Letter?, letter: Letter?) -> Peg {
 
 fn ripple(edit walls: List<Wall>, history: History, from: Room) {
   require walls.size == room_count
+  claim walls.size == room_count
+  claim every room in 0..=from { walls[room] == (old walls)[room] }
+  claim every room in from + 1..room_count {
+    follows(walls[room - 1], history.accidents[room - 1], walls[room])
+      and keeps_surviving_repairs((old walls)[room], walls[room])
+      and walls[room].repair_count() <= (old walls)[room].repair_count()
+  }
 
   for room in from + 1..room_count {
     letters = history.accidents[room - 1].apply(walls[room - 1].letters())

@@ -32,6 +32,7 @@ pub fn Wall.repair_count(self) -> Int { @pegs.count(peg => peg.repair is not non
 pub fn Wall.inheriting(self, letters: [Letter?]) -> Wall {
   claim result.found() == letters
   claim keeps_surviving_repairs(self, result)
+  claim result.repair_count() <= @repair_count() by { repairs_dont_grow(@pegs, result.pegs) }
 
   Wall { pegs: List.filled_by(letters.size, index => @peg_inheriting(index, letters[index])) }
 }
