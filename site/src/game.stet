@@ -1,6 +1,6 @@
 // One try at one house: the player's sign, and the allowance of repairs that it has to stay within.
 import ./accident { Letter }
-import ./sign { Repair, Sign, Spot, is_change, is_free }
+import ./sign { Repair, Sign, Spot, is_change, is_free, is_oldest_first }
 
 pub type Refusal = bare_peg | no_repairs_left
 
@@ -46,6 +46,21 @@ pub fn Game.put(edit self, spot: Spot, letter: Letter?) -> List<Repair> {
     @sign.peg(spot).letter() == if spot.room > 0 and letter is none { peg.found } else { letter }
   }
 
+  // The refunds are the repairs that were dropped elsewhere, each once.
+  claim if succeeds {
+    is_oldest_first(result) and every repair: Repair {
+      is_dropped = (old @sign).has_repair(repair) and not @sign.has_repair(repair)
+      result.has(repair) == (is_dropped and repair.spot != spot)
+    }
+  }
+
+  // What a refund's notice says is true: that letter no longer reaches that later decade.
+  claim if succeeds {
+    every repair in result {
+      repair.spot.room > spot.room and @sign.peg(repair.spot).found != repair.was
+    }
+  }
+
   // There are just two reasons to refuse a move, and the one that's given is true.
   spec is_bare = spot.room > 0 and letter is not none and peg.found is none
   spec is_too_dear = (old @sign).changed(spot, letter).repair_count() > old @allowance()
@@ -68,6 +83,10 @@ pub fn Game.put(edit self, spot: Spot, letter: Letter?) -> List<Repair> {
 
   kept = changed.repairs()
   refunded = @sign.repairs().filter(repair => repair.spot != spot and not kept.has(repair))
+  prove every repair in refunded {
+    @sign.has_repair(repair) and not changed.has_repair(repair) and repair.spot != spot
+  }
+
   @sign = changed
   refunded
 }

@@ -52,3 +52,13 @@ test "an earlier repair to the same letter is paid for by the later one's refund
   expect game.sign.texts() == ["CART", "ACT", "ACTS", "CATS", "CAT"]
   expect game.repairs_left() == 0
 }
+
+test "one move refunds each repair that was made to a letter, oldest first" {
+  solution = Sign.showing(history, ["CART", "ACT", "ACTS", "BATS", "HAT"])
+  var game = (Game.of(solution) else panic("it's a solution")).resumed(solution.texts())
+  expect game.put(early, none) == [
+    Repair { spot: late, was: 'C', now: 'B' },
+    Repair { spot: Spot { room: 4, peg: 0 }, was: 'B', now: 'H' },
+  ]
+  expect game.repairs_left() == 3
+}

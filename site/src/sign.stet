@@ -146,11 +146,47 @@ pub fn Sign.is_lit(self) -> Bool { @walls.all(wall => wall.is_lit()) }
 
 pub fn Sign.repair_count(self) -> Int { @walls.sum(wall => wall.repair_count()) }
 
-// The oldest repair comes first.
+pub spec fn Sign.has_repair(self, repair: Repair) -> Bool {
+  @walls[repair.spot.room].pegs.get(repair.spot.peg) is some(peg)
+    and peg.found == repair.was
+    and peg.repair == repair.now
+}
+
+// Each repair is in a later room than those before it, or further right, so none is there twice.
+pub spec fn is_oldest_first(repairs: [Repair]) -> Bool {
+  every later in 0..repairs.size {
+    every earlier in 0..later {
+      is_before(repairs[earlier].spot, repairs[later].spot.room, repairs[later].spot.peg)
+    }
+  }
+}
+
+spec fn is_before(spot: Spot, room: Int, peg: Int) -> Bool {
+  spot.room < room or (spot.room == room and spot.peg < peg)
+}
+
+spec fn lists_repairs_before(sign: Sign, repairs: [Repair], room: Int, peg: Int) -> Bool {
+  is_oldest_first(repairs) and every repair: Repair {
+    repairs.has(repair) == (sign.has_repair(repair) and is_before(repair.spot, room, peg))
+  }
+}
+
 pub fn Sign.repairs(self) -> List<Repair> {
+  claim every repair: Repair { result.has(repair) == @has_repair(repair) }
+  claim is_oldest_first(result)
+  claim result.size == @repair_count()
+
   var repairs = List<Repair>()
   for room, wall in @walls {
+    invariant lists_repairs_before(self, repairs, room, 0)
+    invariant repairs.size == @walls[..room].sum(it => it.repair_count())
+
     for index, peg in wall.pegs {
+      invariant lists_repairs_before(self, repairs, room, index)
+      invariant repairs.size
+        == @walls[..room].sum(it => it.repair_count())
+          + wall.pegs[..index].count(it => it.repair is not none)
+
       if peg.found is some(was) and peg.repair is some(now) {
         repairs.push(Repair { spot: Spot { room, peg: index }, was, now })
       }

@@ -52,6 +52,19 @@ test "a repair is refunded when its letter goes, and Undo brings both back" {
   expect walls(tab).starts_with("WIND WND") and tab.is_disabled("Redo")
 }
 
+test "each refund has a notice, but a repair that's recarved or taken back has none" {
+  tab = open_tab("/")
+  spell(tab, "bold")
+  repair(tab, 1, 1, "e")
+  for key in ["i", "backspace", "a"] { tab.press(key) }
+  repair(tab, 3, 1, "u")
+  expect repairs_left(tab) == 0 and tab.count(css(".toast")) == 0
+  repair(tab, 0, 2, "backspace")
+  expect repairs_left(tab) == 2 and tab.count(css(".toast")) == 2
+  expect tab.is_visible("Repair refunded: that “L” no longer reaches the 1960s.")
+  expect tab.is_visible("Repair refunded: that “A” no longer reaches the 1980s.")
+}
+
 test "the keys that glow are the ones that make a word, while there's a repair to spend" {
   tab = open_tab("/")
   spell(tab, "bold")
