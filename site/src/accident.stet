@@ -61,8 +61,16 @@ pub fn Accident.apply(self, letters: [Letter?]) -> List<Letter?> {
   after
 }
 
-// The letters as text, with "_" for a bare peg.
+// The text has a character for each peg: its letter, or "_" if it's bare.
+pub spec fn spells(text: Str, letters: [Letter?]) -> Bool {
+  text.size == letters.size and every peg, letter in letters {
+    if letter is some(byte) { text[peg] == byte } else { text[peg] == '_' }
+  }
+}
+
 pub fn spelling(letters: [Letter?]) -> Text {
+  claim spells(result, letters)
+
   var text = ""
   for letter in letters {
     text.push(if letter is some(byte) { byte } else { '_' })

@@ -1,6 +1,8 @@
 // One try at one house: the player's sign, and the allowance of repairs that it has to stay within.
 import ./accident { Letter }
-import ./sign { Repair, Sign, Spot, is_change, is_free, is_oldest_first }
+import ./sign {
+  Repair, Sign, Spot, dropped_repair_lost_its_letter, is_change, is_free, is_oldest_first,
+}
 
 pub type Refusal = bare_peg | no_repairs_left
 
@@ -84,7 +86,9 @@ pub fn Game.put(edit self, spot: Spot, letter: Letter?) -> List<Repair> {
   kept = changed.repairs()
   refunded = @sign.repairs().filter(repair => repair.spot != spot and not kept.has(repair))
   prove every repair in refunded {
-    @sign.has_repair(repair) and not changed.has_repair(repair) and repair.spot != spot
+    repair.spot.room > spot.room and changed.peg(repair.spot).found != repair.was
+  } by {
+    dropped_repair_lost_its_letter(@sign, changed, spot, letter, repair)
   }
 
   @sign = changed

@@ -22,7 +22,7 @@ pub fn History.sizes(self) -> List<Size> {
 pub data Repair { spot: Spot, was: Letter, now: Letter }
 
 pub type Sign { pub readonly history: History, pub readonly walls: List<Wall> }
-  claim @walls.size == room_count
+  claim @walls.size == room_count and @walls[0].pegs.size == @history.size
   // Spelling the first word is never a repair.
   claim every peg in @walls[0].pegs { peg.repair is none }
   // Each later wall begins as the one before it ended, repairs included, after one accident.
@@ -32,6 +32,14 @@ pub type Sign { pub readonly history: History, pub readonly walls: List<Wall> }
 
 spec fn follows(earlier: Wall, accident: Accident, later: Wall) -> Bool {
   later.found() == accident.apply(earlier.letters())
+}
+
+// A wall's size depends only on the history.
+pub proof fn walls_match_in_size(a: Sign, b: Sign, room: Room) {
+  require a.history == b.history
+  claim a.walls[room].pegs.size == b.walls[room].pegs.size
+
+  if room > 0 { walls_match_in_size(a, b, room - 1) }
 }
 
 // A sign whose first wall is bare.
@@ -142,7 +150,11 @@ pub fn Sign.peg(self, spot: Spot) -> Peg { @walls[spot.room].pegs[spot.peg] }
 
 pub fn Sign.texts(self) -> List<Text> { @walls.map(wall => wall.text()) }
 
-pub fn Sign.is_lit(self) -> Bool { @walls.all(wall => wall.is_lit()) }
+pub fn Sign.is_lit(self) -> Bool {
+  claim result == every room in 0..5 { @walls[room].shows_listed_word() }
+
+  @walls.all(wall => wall.is_lit())
+}
 
 pub fn Sign.repair_count(self) -> Int { @walls.sum(wall => wall.repair_count()) }
 
@@ -150,6 +162,22 @@ pub spec fn Sign.has_repair(self, repair: Repair) -> Bool {
   @walls[repair.spot.room].pegs.get(repair.spot.peg) is some(peg)
     and peg.found == repair.was
     and peg.repair == repair.now
+}
+
+pub proof fn dropped_repair_lost_its_letter(
+  before: Sign,
+  after: Sign,
+  spot: Spot,
+  letter: Letter?,
+  repair: Repair,
+) {
+  require is_change(before, after, spot, letter)
+  require before.has_repair(repair) and not after.has_repair(repair) and repair.spot != spot
+  claim repair.spot.room > spot.room
+  claim after.walls[repair.spot.room].pegs.get(repair.spot.peg) is some(peg)
+    and peg.found != repair.was
+
+  walls_match_in_size(before, after, repair.spot.room)
 }
 
 // Each repair is in a later room than those before it, or further right, so none is there twice.

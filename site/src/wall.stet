@@ -24,7 +24,28 @@ pub fn Wall.text(self) -> Text { spelling(@letters()) }
 
 pub fn Wall.is_full(self) -> Bool { @pegs.all(peg => peg.found is not none) }
 
-pub fn Wall.is_lit(self) -> Bool { words.is_word(@text()) }
+// Each peg has the word's next letter, after any repair, and so none is bare.
+pub spec fn Wall.shows(self, word: Str) -> Bool {
+  word.size == @pegs.size and every index, peg in @pegs {
+    peg.found is some(found) and word[index] == (peg.repair else found)
+  }
+}
+
+pub spec fn Wall.shows_listed_word(self) -> Bool {
+  any word: Text { words.is_listed(word) and @shows(word) }
+}
+
+pub fn Wall.is_lit(self) -> Bool {
+  claim result == @shows_listed_word()
+
+  text = @text()
+  prove every word: Text {
+    if @shows(word) { word == text }
+  }
+
+  prove if words.is_word(text) { words.is_listed(text) and @shows(text) }
+  words.is_word(text)
+}
 
 pub fn Wall.repair_count(self) -> Int { @pegs.count(peg => peg.repair is not none) }
 

@@ -15,3 +15,8 @@ test "every word is three to five capitals, and is listed once" {
   expect Set.of(listed).size == listed.size
   expect listed.all(word => word.bytes.all(byte => byte is 'A'..='Z'))
 }
+
+test "every word in the two files lights a room, and only the first file's are everyday" {
+  for word in everyday_text.words() { expect is_word(word) and is_everyday(word) }
+  for word in rarer_text.words() { expect is_word(word) and not is_everyday(word) }
+}
