@@ -14,6 +14,7 @@ pub type Game { pub readonly solution: Sign, pub readonly sign: Sign }
 // The solver proposes a solution, and needn't be trusted, since one that isn't lit gives none.
 pub fn Game.of(solution: Sign) -> Game? {
   claim (result is not none) == solution.is_lit()
+  claim if result is some(game) { game.solution == solution and game.sign.is_fresh() }
 
   if not solution.is_lit() { return none }
   Game { solution, sign: Sign(solution.history) }
@@ -21,6 +22,13 @@ pub fn Game.of(solution: Sign) -> Game? {
 
 // Saved walls may have been edited by hand, so any that need too many repairs are ignored.
 pub fn Game.resumed(self, walls: [Text]) -> Game {
+  claim result.solution == @solution
+
+  // Any game in this house reopens from its walls just as it was, with the same repairs.
+  claim every saved: Game {
+    if saved.solution == @solution and saved.sign.reads(walls) { result == saved }
+  }
+
   sign = Sign.showing(@solution.history, walls)
   if sign.repair_count() <= @allowance() { Game { ..self, sign } } else { self }
 }
@@ -108,4 +116,8 @@ pub fn Game.helpful_letters(self, spot: Spot) -> List<Letter> {
   helpful
 }
 
-pub fn Game.start_over(edit self) { @sign = Sign(@solution.history) }
+pub fn Game.start_over(edit self) {
+  claim @solution == old @solution and @sign.is_fresh()
+
+  @sign = Sign(@solution.history)
+}

@@ -62,3 +62,16 @@ test "one move refunds each repair that was made to a letter, oldest first" {
   ]
   expect game.repairs_left() == 3
 }
+
+// The claims say nothing about a call that panics, and a save may have been edited by hand.
+fn reopened(walls: [Text]) -> Text { bare_game().resumed(walls).sign.texts().join(" ") }
+
+test reopened {
+  []                                     => "____ ___ ___S ___S ___"
+  ["C_rT"]                               => "C__T __T __TS __TS __T"
+  ["CARTWHEEL", ""]                      => "CART ART ARTS RATS RAT"
+  ["ÉRT"]                                => "__RT _RT _RTS R_TS R_T"
+  ["____", "ART", "___Y"]                => "____ ___ ___Y ___Y ___"
+  ["CART", "ART", "ARTS", "RATS", "BAT", "X"] => "CART ART ARTS RATS BAT"
+  ["CART", "ART", "ARTS", "RATS", "BIT"] => "____ ___ ___S ___S ___"
+}

@@ -1,5 +1,5 @@
 // The sign through all five decades, and how a change to it ripples forward.
-import ./accident { Accident, Letter, letters_of }
+import ./accident { Accident, Letter, letters_of, spells }
 import ./wall { Peg, Wall, keeps_surviving_repairs, repairs_dont_grow }
 
 pub const room_count = 5
@@ -42,10 +42,13 @@ pub proof fn walls_match_in_size(a: Sign, b: Sign, room: Room) {
   if room > 0 { walls_match_in_size(a, b, room - 1) }
 }
 
-// A sign whose first wall is bare.
+pub spec fn Sign.is_fresh(self) -> Bool {
+  @repair_count() == 0 and every peg in @walls[0].pegs { peg.found is none }
+}
+
 pub fn Sign.new(history: History) -> Sign {
   claim result.history == history
-  claim result.repair_count() == 0
+  claim result.is_fresh()
 
   bare = Wall { pegs: List.filled(history.size, Peg { found: none }) }
   var walls = List.filled(room_count, bare)
@@ -134,21 +137,83 @@ fn ripple(edit walls: List<Wall>, history: History, from: Room) {
   }
 }
 
+// There's a text for each of the five walls, which spells it.
+pub spec fn Sign.reads(self, texts: [Text]) -> Bool {
+  texts.size == room_count
+    and every room in 0..room_count { spells(texts[room], @walls[room].letters()) }
+}
+
 // Hangs the first text, and makes whatever repairs the later walls need to show the others.
 pub fn Sign.showing(history: History, texts: [Text]) -> Sign {
   claim result.history == history
 
+  // Any sign comes back from its texts, with the same repairs.
+  claim every saved: Sign {
+    if saved.history == history and saved.reads(texts) { result == saved }
+  }
+
   var sign = Sign(history)
   for room in 0..min(texts.size, room_count) {
-    for peg, letter in letters_of(texts[room]) { sign.put(Spot { room, peg }, letter) }
+    invariant sign.history == history
+    invariant every saved: Sign {
+      if saved.history == history and saved.reads(texts) { agree_before(sign, saved, room) }
+    }
+
+    sign.spell(room, texts[room])
   }
 
   sign
 }
 
+spec fn agree_before(a: Sign, b: Sign, end: Int) -> Bool {
+  a.history == b.history
+    and every room in 0..min(end, room_count) { a.walls[room] == b.walls[room] }
+}
+
+fn Sign.spell(edit self, room: Room, text: Str) {
+  claim @history == old @history
+  claim every saved: Sign {
+    if agree_before(old self, saved, room) and spells(text, saved.walls[room].letters()) {
+      agree_before(self, saved, room + 1)
+    }
+  } by {
+    same_past_leaves_same_letters(self, saved, room)
+  }
+
+  for peg, letter in letters_of(text) {
+    invariant agree_before(self, old self, room)
+    invariant every saved: Sign {
+      if agree_before(old self, saved, room) and spells(text, saved.walls[room].letters()) {
+        every index in 0..peg {
+          @walls[room].pegs.get(index) == saved.walls[room].pegs.get(index)
+        }
+      }
+    }
+
+    @put(Spot { room, peg }, letter)
+    prove every saved: Sign {
+      if agree_before(old self, saved, room) and spells(text, saved.walls[room].letters()) {
+        @walls[room].pegs.get(peg) == saved.walls[room].pegs.get(peg)
+      }
+    } by {
+      same_past_leaves_same_letters(self, saved, room)
+    }
+  }
+}
+
+proof fn same_past_leaves_same_letters(a: Sign, b: Sign, room: Room) {
+  require agree_before(a, b, room)
+  claim a.walls[room].pegs.size == b.walls[room].pegs.size
+  claim room == 0 or a.walls[room].found() == b.walls[room].found()
+}
+
 pub fn Sign.peg(self, spot: Spot) -> Peg { @walls[spot.room].pegs[spot.peg] }
 
-pub fn Sign.texts(self) -> List<Text> { @walls.map(wall => wall.text()) }
+pub fn Sign.texts(self) -> List<Text> {
+  claim @reads(result)
+
+  @walls.map(wall => wall.text())
+}
 
 pub fn Sign.is_lit(self) -> Bool {
   claim result == every room in 0..5 { @walls[room].shows_listed_word() }
