@@ -10,6 +10,8 @@ pub Win is Json
 pub data Visit { walls: List<Text> = [], best: Win? = none }
 pub Visit is Json
 
+pub fn Visit.has_star(self) -> Bool { @best is some(win) and win.has_star }
+
 pub data Progress { last_house: HouseNumber = 1, visits: Map<Int, Visit> = Map() }
 pub Progress is Json
 
@@ -26,17 +28,45 @@ pub fn earns_star(sign: Sign, par: Int) -> Bool { sign.is_lit() and sign.repair_
 
 pub fn Progress.record(edit self, number: HouseNumber, sign: Sign, par: Int) {
   // Playing on never loses a win or makes it worse, in this house or any other.
-  claim every house, before in old @visits {
-    if before.best is some(won) {
+  claim every house, earlier in old @visits {
+    if earlier.best is some(won) {
       @visits.get(house) is some(after) and after.best is some(best) and best.repairs <= won.repairs
     }
   }
 
+  // Nor does it lose a star, even if a new word list has changed the house's par.
+  spec before = (old self).visit(number)
+  spec is_perfect = sign.is_lit() and sign.repair_count() <= par
+  claim @visit(number).has_star() == (before.has_star() or is_perfect)
+
+  // The best win is this sign if it's lit with fewer repairs, and otherwise stays.
+  spec is_better = sign.is_lit()
+    and if before.best is some(won) { sign.repair_count() < won.repairs }
+  claim if is_better {
+    @visit(number).best is some(best)
+      and sign.reads(best.words)
+      and best.repairs == sign.repair_count()
+  } else if before.best is some(won) {
+    @visit(number).best is some(best) and best.words == won.words and best.repairs == won.repairs
+  } else {
+    @visit(number).best is none
+  }
+
+  // It saves this house's walls, and touches no other house.
+  claim sign.reads(@visit(number).walls)
+  claim every other: Int {
+    other == number or @visits.get(other) == (old @visits).get(other)
+  }
+
   edit visit = @visits.get_or_insert(number, Visit {})
   visit.walls = sign.texts()
+  if not sign.is_lit() { return }
+
   repairs = sign.repair_count()
-  if visit.best is some(best) and best.repairs <= repairs { return }
-  if sign.is_lit() {
-    visit.best = Win { words: sign.texts(), repairs, has_star: earns_star(sign, par) }
+  has_star = visit.has_star() or earns_star(sign, par)
+  if visit.best is some(best) and best.repairs <= repairs {
+    visit.best = Win { ..best, has_star }
+  } else {
+    visit.best = Win { words: sign.texts(), repairs, has_star }
   }
 }

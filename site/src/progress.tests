@@ -1,0 +1,33 @@
+import ./sign { History }
+
+const history = History { size: 4, accidents: [:fall(0), :add_s(3), :swap(0, 1), :fall(3)] }
+
+// History leaves RAT on the last wall, so BAT takes one repair and BIT takes two.
+fn ending_in(last: Str) -> Sign { Sign.showing(history, ["CART", "ART", "ARTS", "RATS", last]) }
+
+// Each try is a last wall, and the house's par at the time. A new word list can change that.
+fn best_after(tries: [(Text, Int)]) -> (Text, Int, Bool)? {
+  var progress = Progress {}
+  for (last, par) in tries { progress.record(1, ending_in(last), par) }
+  best = try progress.visit(1).best
+  (best.words[4], best.repairs, best.has_star)
+}
+
+test best_after {
+  [("RAX", 1)]                                     => none
+  [("BIT", 1), ("RAX", 1)]                         => ("BIT", 2, false)
+  [("BIT", 1), ("BAT", 1), ("CAT", 1), ("BIT", 1)] => ("BAT", 1, true)
+}
+
+test "a star outlasts a better win that misses a lower par" {
+  expect best_after([("BIT", 2), ("BAT", 0)]) == ("BAT", 1, true)
+}
+
+test "a win that meets a higher par earns its star, though it's no better than the best" {
+  expect best_after([("BAT", 0), (each("CAT", "BIT"), 2)]) == ("BAT", 1, true)
+}
+
+test "the lane has the first houses, and then each real one that's been played" {
+  visits = Map.of([500, 3, 0, -1, 100_000, 13, 12], number => (number, Visit {}))
+  expect Progress { visits }.known_houses() == [1, 2, 3, 4, 5, 6, 7, 8, 9, 10, 11, 12, 500, 13]
+}
