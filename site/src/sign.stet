@@ -14,8 +14,25 @@ pub data History { size: Size, accidents: List<Accident> } where accidents.size 
 
 // How many pegs each of the five walls has.
 pub fn History.sizes(self) -> List<Size> {
+  claim result.size == room_count
+  claim every sign: Sign {
+    if sign.history == self {
+      every room in 0..room_count { sign.walls[room].pegs.size == result[room] }
+    }
+  }
+
   var sizes: List<Size> = [@size]
-  for room, accident in @accidents { sizes.push(accident.size_after(sizes[room])) }
+  for room, accident in @accidents {
+    invariant sizes.size == room + 1
+    invariant every sign: Sign {
+      if sign.history == self {
+        every done, size in sizes { sign.walls[done].pegs.size == size }
+      }
+    }
+
+    sizes.push(accident.size_after(sizes[room]))
+  }
+
   sizes
 }
 
@@ -30,8 +47,9 @@ pub type Sign { pub readonly history: History, pub readonly walls: List<Wall> }
     follows(@walls[room - 1], @history.accidents[room - 1], @walls[room])
   }
 
-spec fn follows(earlier: Wall, accident: Accident, later: Wall) -> Bool {
-  later.found() == accident.apply(earlier.letters())
+pub spec fn follows(earlier: Wall, accident: Accident, later: Wall) -> Bool {
+  later.pegs.size == accident.size_after(earlier.pegs.size)
+    and later.found() == accident.apply(earlier.letters())
 }
 
 // A wall's size depends only on the history.
@@ -219,6 +237,14 @@ pub fn Sign.is_lit(self) -> Bool {
   claim result == every room in 0..5 { @walls[room].shows_listed_word() }
 
   @walls.all(wall => wall.is_lit())
+}
+
+pub spec fn Sign.solves(self, history: History) -> Bool {
+  @history == history and every wall in @walls { wall.shows_listed_word() }
+}
+
+pub spec fn Sign.repairs_after(self, room: Room) -> Int {
+  @walls[room + 1..].sum(wall => wall.repair_count())
 }
 
 pub fn Sign.repair_count(self) -> Int { @walls.sum(wall => wall.repair_count()) }

@@ -3,9 +3,12 @@
 // It works back from the last room. Comparing every pair of words on two walls would be slow, so
 // each word is filed under all of its patterns: CAT is under CAT, CA?, C?T, C?? and so on. A wall
 // is n repairs from a word if they share a pattern with n gaps.
-import ./accident { Accident, letters_of, spelling }
-import ./sign { History, Room, room_count }
+import ./accident { Accident, letters_of, spelling, spells }
+import ./sign { History, Room, Sign, follows, room_count }
+import ./wall { Peg, Wall }
 import ./words
+
+part proofs/solver
 
 // Of two routes with as many repairs, the one with more familiar words is the cheaper.
 pub data Cost { repairs: Int = 0, rare_words: Int = 0 }
@@ -17,26 +20,36 @@ pub data Route { words: List<Text>, cost: Cost }
 // The best way on from a word. The cost includes that word's own rarity.
 data Step { next: Text?, cost: Cost }
 
-pub type Routes { steps: List<Map<Text, Step>> }
+pub type Routes { pub readonly history: History, steps: List<Map<Text, Step>> }
+  claim @steps.size == room_count
+  claim every room, steps in @steps { beats_signs(steps, @history, room) }
 
 pub fn solve(history: History) -> Routes {
+  claim result.history == history
+
   sizes = history.sizes()
-  last_words = words.of_size(sizes[room_count - 1])
-  var steps: List<Map<Text, Step>> = [
-    Map.of(
-      last_words,
-      word => (word, Step { next: none, cost: Cost { rare_words: rarity(word) } }),
-    ),
-  ]
+  var steps: List<Map<Text, Step>> = [last_steps(history)]
   for room, accident in reverse history.accidents {
-    steps.insert(0, steps_before(steps[0], accident, sizes[room]))
+    invariant steps.size == room_count - room
+    invariant every index, known in steps { beats_signs(known, history, room + index) }
+
+    earlier = steps_before(steps[0], accident, sizes[room])
+    proof one_room_earlier(history, room, sizes[room], earlier, steps[0])
+    steps.insert(0, earlier)
   }
 
-  Routes { steps }
+  Routes { history, steps }
 }
 
 // The cheapest route from `word` in `room`, or none if it isn't a word that fits that wall.
 pub fn Routes.from(self, room: Room, word: Str) -> Route? {
+  // Any way of lighting the house with that word in that room takes at least as many later repairs.
+  claim every sign: Sign {
+    if sign.solves(@history) and sign.walls[room].shows(word) {
+      result is some(route) and route.cost.repairs <= sign.repairs_after(room)
+    }
+  }
+
   first = try @steps[room].get(word)
   var path: List<Text> = [word]
   for index, steps in @steps[room..] {
@@ -54,23 +67,54 @@ pub fn Routes.everyday(self) -> List<Route> {
     .sorted_by(route => route.cost.repairs)
 }
 
+fn last_steps(history: History) -> Map<Text, Step> {
+  claim beats_signs(result, history, room_count - 1)
+
+  Map.of(
+    words.of_size(history.sizes()[room_count - 1]),
+    word => (word, Step { next: none, cost: Cost { rare_words: rarity(word) } }),
+  )
+}
+
 fn steps_before(later: Map<Text, Step>, accident: Accident, size: Size) -> Map<Text, Step> {
+  claim has_best_steps(result, size, accident, later)
+
   masks = masks_for(accident.size_after(size))
   cheapest = cheapest_by_pattern(later, masks)
-  Map.of(words.of_size(size), word => {
+  listed = words.of_size(size)
+  var steps = Map<Text, Step>()
+  for index, word in listed {
+    invariant every done in listed[..index] { steps.has(done) }
+    invariant every done, step in steps { beats_walls(step, done, accident, later) }
+
     found = spelling(accident.apply(letters_of(word)))
     var step = cheapest_step(pack(found), masks, cheapest)
     step.cost.rare_words += rarity(word)
-    (word, step)
-  })
+    proof every_wall_is_tried(step, word, accident, found, later, masks, cheapest)
+    steps[word] = step
+  }
+
+  steps
 }
 
 fn cheapest_by_pattern(steps: Map<Text, Step>, masks: [Mask]) -> Map<u32, Step> {
+  claim are_filed(result, steps, masks)
+
   var cheapest = Map<u32, Step>()
   for word, step in steps {
-    packed = pack(word)
-    for mask in masks {
-      pattern = packed & mask.kept
+    invariant every done, its_step in steps {
+      _rest.has(done) or is_filed(cheapest, done, its_step, masks)
+    }
+
+    spec before = cheapest
+    bits = pack(word)
+    for index, mask in masks {
+      invariant is_filed(cheapest, word, step, masks[..index])
+      invariant every key, was in before {
+        cheapest.get(key) is some(now) and now.cost.repairs <= was.cost.repairs
+      }
+
+      pattern = bits & mask.kept
       if cheapest.get(pattern) is some(known) and known.cost <= step.cost { continue }
       cheapest[pattern] = Step { next: word, cost: step.cost }
     }
@@ -80,8 +124,12 @@ fn cheapest_by_pattern(steps: Map<Text, Step>, masks: [Mask]) -> Map<u32, Step> 
 }
 
 fn cheapest_step(found: u32, masks: [Mask], cheapest: Map<u32, Step>) -> Step {
+  claim beats_patterns(result, found, masks, cheapest)
+
   var best: Step? = none
-  for mask in masks {
+  for index, mask in masks {
+    invariant beats_patterns(best, found, masks[..index], cheapest)
+
     step = cheapest.get(found & mask.kept) else continue
     cost = Cost { ..step.cost, repairs: step.cost.repairs + mask.gaps }
     if best is some(known) and known.cost <= cost { continue }
@@ -100,18 +148,24 @@ const letter_bits = 5
 const whole_letter: u32 = 0b11111
 
 fn pack(word: Str) -> u32 {
-  var packed: u32 = 0
-  for byte in word.bytes {
-    packed = (packed << letter_bits) | (u32(byte) & whole_letter)
+  claim result == packed(word.bytes)
+
+  var bits: u32 = 0
+  for index, byte in word.bytes {
+    invariant bits == packed(word.bytes[..index])
+
+    bits = (bits << letter_bits) | (u32(byte) & whole_letter)
   }
 
-  packed
+  bits
 }
 
 data Mask { kept: u32, gaps: Int }
 
 // Every way to leave gaps in a word of this size.
 fn masks_for(size: Int) -> List<Mask> {
+  claim has_every_mask(result, size)
+
   if size == 0 { return [Mask { kept: 0, gaps: 0 }] }
   masks_for(size - 1).flat_map(mask => [
     Mask { kept: (mask.kept << letter_bits) | whole_letter, gaps: mask.gaps },
