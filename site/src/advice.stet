@@ -55,10 +55,8 @@ pub fn explain_refund(repair: Repair) -> Text {
 }
 
 pub fn explain_hint(hint: Hint, game: Game) -> Text {
-  first_wall = game.sign.walls[0]
   match hint {
-    :start_with(word) if first_wall.is_lit() =>
-      "{first_wall.text()} needs more repairs than this house allows. Try starting with {word}."
+    :give_up(word) => "{game.sign.walls[0].text()} needs more repairs than this house allows. Try starting with {word}."
     :start_with(word) => "Try starting with {word}."
     :take_back(spot) =>
       "Press Erase to take back the selected repair in the {decade_of(spot.room).label}."

@@ -1,5 +1,6 @@
 import random
 import ./accident { Letter, letters_of }
+import ./advice { explain_hint }
 import ./street { house_at }
 import ./words
 
@@ -9,7 +10,7 @@ fn hang(edit game: Game, word: Str) {
 
 fn follow(edit game: Game, hint: Hint) {
   match hint {
-    :start_with(word) => hang(edit game, word)
+    :start_with(word) | :give_up(word) => hang(edit game, word)
     :take_back(spot) => _ = game.put(spot, none)
     :repair(spot, word) => _ = game.put(spot, Letter.of(word[spot.peg]))
   }
@@ -36,9 +37,43 @@ test "following the hints lights the house from any muddle, and no hint is refus
 
     // At worst there's a new first word, and then each repair is taken back and made again.
     for _ in 0..1 + 2 * game.allowance() {
-      if hint_for(game, puzzle.routes) is some(hint) { follow(edit game, hint) }
+      next = hint_for(game, puzzle.routes)
+      expect (next is none) == game.sign.is_lit()
+      if next is some(hint) { follow(edit game, hint) }
     }
 
     expect game.sign.is_lit() and hint_for(game, puzzle.routes) is none
   }
+}
+
+// It's proved that only a word that can't work is given up. This shows that every such word is.
+test "the hints light the house with the player's word, or say that it needs too many repairs" {
+  set_time_limit(120s)
+  house = house_at(each(9, 10, 11))
+  puzzle = house.puzzle()
+  var given_up = 0, kept = 0
+  for word in words.of_size(house.history.size) {
+    var game = puzzle.fresh_game.resumed([word])
+    if hint_for(game, puzzle.routes) is some(hint)
+        and explain_hint(hint, game).starts_with("{word} needs more repairs") {
+      expect hint is :give_up(_)
+      given_up += 1
+      continue
+    }
+
+    for _ in 0..game.allowance() {
+      if hint_for(game, puzzle.routes) is some(hint) { follow(edit game, hint) }
+    }
+
+    expect game.sign.is_lit() and game.sign.texts()[0] == word
+    kept += 1
+  }
+
+  expect given_up > 10 and kept > 10
+}
+
+test "letters that aren't a word aren't said to need repairs" {
+  puzzle = house_at(9).puzzle()
+  game = puzzle.fresh_game.resumed([each("JAZ_", "JAZQ")])
+  expect hint_for(game, puzzle.routes) == some(:start_with("BEAT"))
 }

@@ -20,7 +20,13 @@ pub fn Wall.found(self) -> List<Letter?> { @pegs.map(peg => peg.found) }
 
 pub fn Wall.letters(self) -> List<Letter?> { @pegs.map(peg => peg.letter()) }
 
-pub fn Wall.text(self) -> Text { spelling(@letters()) }
+pub fn Wall.text(self) -> Text {
+  claim every word: Text {
+    if @shows(word) { result == word }
+  }
+
+  spelling(@letters())
+}
 
 pub fn Wall.is_full(self) -> Bool { @pegs.all(peg => peg.found is not none) }
 
@@ -39,10 +45,6 @@ pub fn Wall.is_lit(self) -> Bool {
   claim result == @shows_listed_word()
 
   text = @text()
-  prove every word: Text {
-    if @shows(word) { word == text }
-  }
-
   prove if words.is_word(text) { words.is_listed(text) and @shows(text) }
   words.is_word(text)
 }
