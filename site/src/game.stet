@@ -74,8 +74,8 @@ pub fn Game.put(edit self, spot: Spot, letter: Letter?) -> List<Repair> {
   // There are just two reasons to refuse a move, and the one that's given is true.
   spec is_bare = spot.room > 0 and letter is not none and peg.found is none
   spec is_too_dear = (old @sign).changed(spot, letter).repair_count() > old @allowance()
+  claim fails == (is_bare or is_too_dear)
   claim (fails Refusal.bare_peg) == is_bare
-  claim (fails Refusal.no_repairs_left) == (is_too_dear and not is_bare)
 
   // Nobody is ever stuck, even with no repairs left.
   claim if is_free(old @sign, spot, letter) { succeeds }
@@ -103,14 +103,30 @@ pub fn Game.put(edit self, spot: Spot, letter: Letter?) -> List<Repair> {
   refunded
 }
 
-// The letters that could be put at this spot now, and would make a new word in its room.
+// The letter could be put at this spot now, and would make a new word in its room.
+spec fn Game.is_helpful(self, spot: Spot, letter: Letter) -> Bool {
+  peg = @sign.peg(spot)
+  after = @sign.changed(spot, letter)
+  peg.letter() != letter
+    and (spot.room == 0 or peg.found is not none)
+    and after.repair_count() <= @allowance()
+    and after.walls[spot.room].shows_listed_word()
+}
+
 pub fn Game.helpful_letters(self, spot: Spot) -> List<Letter> {
+  require spot.peg < @sign.walls[spot.room].pegs.size
+  claim every letter: Letter { result.has(letter) == @is_helpful(spot, letter) }
+
   var helpful = List<Letter>()
-  for letter in "ABCDEFGHIJKLMNOPQRSTUVWXYZ".bytes {
+  for index, letter in "ABCDEFGHIJKLMNOPQRSTUVWXYZ".bytes {
+    invariant every tried: Letter {
+      helpful.has(tried) == (tried < 'A' + index and @is_helpful(spot, tried))
+    }
+
     if @sign.peg(spot).letter() == some(letter) { continue }
-    var trial = copy self
-    _ = trial.put(spot, letter) catch _ { continue }
-    if trial.sign.walls[spot.room].is_lit() { helpful.push(letter) }
+    changed = @sign.changed(spot, letter)
+    if changed.repair_count() > @allowance() { continue }
+    if changed.walls[spot.room].is_lit() { helpful.push(letter) }
   }
 
   helpful

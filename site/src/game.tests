@@ -63,6 +63,17 @@ test "one move refunds each repair that was made to a letter, oldest first" {
   expect game.repairs_left() == 3
 }
 
+test "a letter is helpful just when putting it is allowed, and makes a new word" {
+  game = each(bare_game(), bare_game().resumed(["CAR_"]), spent_game())
+  spot = each(Spot { room: 0, peg: 3 }, early, late, Spot { room: 4, peg: 1 })
+  helpful = game.helpful_letters(spot)
+  for letter in "ABCDEFGHIJKLMNOPQRSTUVWXYZ".bytes {
+    var trial = copy game
+    _ = trial.put(spot, letter) catch _ { expect not helpful.has(letter) }
+    expect helpful.has(letter) == (trial != game and trial.sign.walls[spot.room].is_lit())
+  }
+}
+
 // The claims say nothing about a call that panics, and a save may have been edited by hand.
 fn reopened(walls: [Text]) -> Text { bare_game().resumed(walls).sign.texts().join(" ") }
 

@@ -130,6 +130,8 @@ pub fn Sign.put(edit self, spot: Spot, letter: Letter?) {
 
 // The sign as it would be after `put`.
 pub fn Sign.changed(self, spot: Spot, letter: Letter?) -> Sign {
+  claim is_change(self, result, spot, letter)
+
   var changed = self
   changed.put(spot, letter)
   changed

@@ -44,7 +44,21 @@ pub const first_houses: List<House> = [
 const trees: List<Text> = ["Alder", "Birch", "Damson", "Hazel", "Holly", "Linden", "Willow"]
 const buildings: List<Text> = ["Cottage", "House", "Lodge", "Villa", "View"]
 
+spec fn pegs_after(size: Size, accidents: [Accident]) -> Int {
+  size + accidents.count(it => it is :add_s(_)) - accidents.count(it => it is :fall(_))
+}
+
+// Every wall has three to five pegs, and no accident is skipped for naming a peg that isn't there.
+spec fn is_playable(size: Size, accidents: [Accident]) -> Bool {
+  every room in 0..=accidents.size {
+    pegs = pegs_after(size, accidents[..room])
+    3 <= pegs <= 5 and (room == accidents.size or accidents[room].fits(pegs))
+  }
+}
+
 pub fn house_at(number: HouseNumber) -> House {
+  claim is_playable(result.history.size, result.history.accidents)
+
   if first_houses.get(number - 1) is some(house) { return house }
 
   name = "{trees[number % trees.size]} {buildings[number % buildings.size]}"
@@ -63,9 +77,13 @@ pub fn numbered_house(seed: Int) -> HouseNumber {
 pub fn house_of_the_day(date: time.Date) -> HouseNumber { numbered_house(date.day_number()) }
 
 fn random_history(edit rng: random.Rng) -> History {
+  claim is_playable(result.size, result.accidents)
+
   first_size = rng.between(words.shortest, words.longest)
   var size = first_size, accidents = List<Accident>()
   for _ in 1..room_count {
+    invariant size == pegs_after(first_size, accidents) and is_playable(first_size, accidents)
+
     accident = random_accident(edit rng, size)
     size = accident.size_after(size)
     accidents.push(accident)
@@ -99,6 +117,9 @@ fn is_worth_playing(history: History) -> Bool {
 pub data Puzzle { fresh_game: Game, par: Int, routes: Routes }
 
 pub fn House.puzzle(self) -> Puzzle {
+  claim result.fresh_game.solution.solves(@history) and result.fresh_game.sign.is_fresh()
+  claim result.routes.history == @history
+
   routes = solve(@history)
   ranked = routes.everyday()
 

@@ -20,3 +20,22 @@ test "a house that's made from its number can be lit with a few repairs" {
     expect max(1, puzzle.par) <= puzzle.fresh_game.allowance() <= 4
   }
 }
+
+// Links and saved walls name a house only by its number.
+test "a number always means the same accidents" {
+  expect house_at(13).history
+    == History { size: 3, accidents: [:swap(1, 2), :add_s(0), :fall(2), :add_s(0)] }
+  expect house_at(500).history
+    == History { size: 5, accidents: [:fall(0), :add_s(4), :swap(0, 4), :swap(0, 2)] }
+  expect house_at(99_999).history
+    == History { size: 3, accidents: [:add_s(3), :swap(1, 2), :swap(0, 1), :fall(0)] }
+}
+
+test "an S is only added in front or at the end, since its caption says one or the other" {
+  for number in 1..=500 {
+    history = house_at(number).history
+    for room, accident in history.accidents {
+      if accident is :add_s(peg) { expect peg == 0 or peg == history.sizes()[room] }
+    }
+  }
+}
