@@ -36,6 +36,10 @@ pub live has_star = earns_star(@game.sign, @puzzle.par)
 pub live can_undo = @steps.can_undo()
 pub live can_redo = @steps.can_redo()
 
+// Every page test checks these after each event.
+tested claim @game.solution == @puzzle.fresh_game.solution
+tested claim @selected.peg < @game.sign.walls[@selected.room].pegs.size
+
 fn number_in_address() -> HouseNumber? { HouseNumber.of(try router.query("house")?.to_int()) }
 
 fn saved_game() -> Game { @puzzle.fresh_game.resumed(@progress.visit(@number).walls) }

@@ -1,5 +1,10 @@
-import test_tabs { css, open_tab }
-import ./helpers { repair, repairs_left, spell, walls }
+import random
+import test_tabs { BrowserTab, css, open_tab }
+import ./accident { Letter }
+import ./game { Game }
+import ./helpers { lit_rooms, repair, repairs_left, spell, walls }
+import ./sign { Spot }
+import ./street { house_at }
 
 with test_tabs
 
@@ -9,6 +14,33 @@ test "a reload keeps the letters and the repairs" {
   repair(tab, 2, 1, "a")
   tab.reload()
   expect walls(tab) == "BOL_ BL_ _AB _ABS S_ABS" and repairs_left(tab) == 1
+}
+
+test "Undo, Redo and Start over are saved too" {
+  set_time_limit(120s)
+  tab = open_tab("/")
+  spell(tab, "bo")
+  other = open_tab("/")
+  for (label, first_wall) in [("Undo", "B___"), ("Redo", "BO__"), ("Start over", "____")] {
+    tab.click(label)
+    expect walls(other).starts_with(first_wall)
+  }
+}
+
+test "a win and its star outlast starting over, another tab's moves and a reload" {
+  set_time_limit(120s)
+  (tab, elsewhere) = (open_tab("/"), open_tab("/?house=2"))
+  for (here, there) in [("be", "p"), ("at", "a")] {
+    spell(tab, here)
+    spell(elsewhere, there)
+  }
+
+  tab.click("Play again")
+  elsewhere.reload()
+  expect walls(elsewhere).starts_with("PA_")
+  elsewhere.click("Houses")
+  expect elsewhere.texts(css(".plot.lit small")) == ["BEAT BAT TAB TABS STABS"]
+  expect elsewhere.count(css(".star")) == 1
 }
 
 test "the address chooses the house, and a bad one gives the last house played" {
@@ -62,4 +94,35 @@ test "clicking and typing at random never breaks the page" {
   tab = open_tab("/")
   spell(tab, "poet")
   tab.run_random_steps(80)
+}
+
+fn expect_shown(tab: BrowserTab, game: Game) {
+  expect walls(tab) == game.sign.texts().join(" ") and repairs_left(tab) == game.repairs_left()
+  expect tab.texts(css(".tag")) == game.sign.repairs().map(it => "was {Char(it.was)}")
+  expect lit_rooms(tab).size == game.sign.walls.count(wall => wall.is_lit())
+}
+
+test "after any moves and a reload, the page shows what the proved rules give" {
+  set_time_limit(120s)
+  tab = open_tab("/?house=7")
+  spell(tab, "beat")
+  var model = house_at(7).puzzle().fresh_game.resumed(["BEAT"])
+  var rng = random.new(7), refusals = 0, refunds = 0
+  for _ in 0..30 {
+    room = rng.below(5)
+    spot = Spot { room, peg: rng.below(model.sign.walls[room].pegs.size) }
+    key = "AEST_"[rng.below(if room == 0 { 4 } else { 5 })]
+    repair(tab, room, spot.peg, if key == '_' { "backspace" } else { "{Char(key)}".lower_ascii() })
+    refunded = model.put(spot, Letter.of(key)) catch _ {
+      refusals += 1
+      []
+    }
+
+    refunds += refunded.size
+    expect_shown(tab, model)
+  }
+
+  expect refusals > 0 and refunds > 0 and model.sign.repair_count() > 0
+  tab.reload()
+  expect_shown(tab, model)
 }
