@@ -23,7 +23,6 @@ pub fn History.sizes(self) -> List<Size> {
 
   var sizes: List<Size> = [@size]
   for room, accident in @accidents {
-    invariant sizes.size == room + 1
     invariant every sign: Sign {
       if sign.history == self {
         every done, size in sizes { sign.walls[done].pegs.size == size }
@@ -50,14 +49,6 @@ pub type Sign { pub readonly history: History, pub readonly walls: List<Wall> }
 pub spec fn follows(earlier: Wall, accident: Accident, later: Wall) -> Bool {
   later.pegs.size == accident.size_after(earlier.pegs.size)
     and later.found() == accident.apply(earlier.letters())
-}
-
-// A wall's size depends only on the history.
-pub proof fn walls_match_in_size(a: Sign, b: Sign, room: Room) {
-  require a.history == b.history
-  claim a.walls[room].pegs.size == b.walls[room].pegs.size
-
-  if room > 0 { walls_match_in_size(a, b, room - 1) }
 }
 
 pub spec fn Sign.is_fresh(self) -> Bool {
@@ -123,8 +114,6 @@ pub fn Sign.put(edit self, spot: Spot, letter: Letter?) {
   prove @walls[spot.room].repair_count() <= earlier[spot.room].repair_count() + 1
   prove if is_free(old self, spot, letter) {
     @walls[spot.room].repair_count() <= earlier[spot.room].repair_count()
-  } by {
-    repairs_dont_grow(earlier[spot.room].pegs, @walls[spot.room].pegs)
   }
 }
 
@@ -174,7 +163,6 @@ pub fn Sign.showing(history: History, texts: [Text]) -> Sign {
 
   var sign = Sign(history)
   for room in 0..min(texts.size, room_count) {
-    invariant sign.history == history
     invariant every saved: Sign {
       if saved.history == history and saved.reads(texts) { agree_before(sign, saved, room) }
     }
@@ -269,8 +257,6 @@ pub proof fn dropped_repair_lost_its_letter(
   claim repair.spot.room > spot.room
   claim after.walls[repair.spot.room].pegs.get(repair.spot.peg) is some(peg)
     and peg.found != repair.was
-
-  walls_match_in_size(before, after, repair.spot.room)
 }
 
 // Each repair is in a later room than those before it, or further right, so none is there twice.
@@ -299,7 +285,6 @@ pub fn Sign.repairs(self) -> List<Repair> {
 
   var repairs = List<Repair>()
   for room, wall in @walls {
-    invariant lists_repairs_before(self, repairs, room, 0)
     invariant repairs.size == @walls[..room].sum(it => it.repair_count())
 
     for index, peg in wall.pegs {

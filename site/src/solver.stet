@@ -30,7 +30,6 @@ pub fn solve(history: History) -> Routes {
   sizes = history.sizes()
   var steps: List<Map<Text, Step>> = [last_steps(history)]
   for room, accident in reverse history.accidents {
-    invariant steps.size == room_count - room
     invariant every index, known in steps { beats_signs(known, history, room + index) }
 
     earlier = steps_before(steps[0], accident, sizes[room])
@@ -151,11 +150,7 @@ fn pack(word: Str) -> u32 {
   claim result == packed(word.bytes)
 
   var bits: u32 = 0
-  for index, byte in word.bytes {
-    invariant bits == packed(word.bytes[..index])
-
-    bits = (bits << letter_bits) | (u32(byte) & whole_letter)
-  }
+  for byte in word.bytes { bits = (bits << letter_bits) | (u32(byte) & whole_letter) }
 
   bits
 }

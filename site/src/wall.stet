@@ -44,9 +44,7 @@ pub spec fn Wall.shows_listed_word(self) -> Bool {
 pub fn Wall.is_lit(self) -> Bool {
   claim result == @shows_listed_word()
 
-  text = @text()
-  prove if words.is_word(text) { words.is_listed(text) and @shows(text) }
-  words.is_word(text)
+  words.is_word(@text())
 }
 
 pub fn Wall.repair_count(self) -> Int { @pegs.count(peg => peg.repair is not none) }

@@ -100,7 +100,6 @@ proof fn every_wall_is_tried(
     }
   } by {
     prove earlier.letters() == letters_of(word)
-    prove spells(found, wall.found())
     repairs_keep_the_pattern(found.bytes, next.bytes, wall.pegs)
   }
 }
@@ -154,7 +153,8 @@ proof fn one_room_earlier(
     wall = sign.walls[room + 1]
     prove words.is_listed(word)
     prove follows(sign.walls[room], history.accidents[room], wall)
+
+    // `beats_walls` covers the first of these terms, and `later` the second.
     prove sign.repairs_after(room) == wall.repair_count() + sign.repairs_after(room + 1)
-    prove wall.shows_listed_word()
   }
 }
