@@ -84,5 +84,5 @@ test reopened {
   ["ÉRT"]                                => "__RT _RT _RTS R_TS R_T"
   ["____", "ART", "___Y"]                => "____ ___ ___Y ___Y ___"
   ["CART", "ART", "ARTS", "RATS", "BAT", "X"] => "CART ART ARTS RATS BAT"
-  ["CART", "ART", "ARTS", "RATS", "BIT"] => "____ ___ ___S ___S ___"
+  ["CART", "ART", "ARTS", "RATS", "BIT"] => "CART ART ARTS RATS BAT"
 }

@@ -54,14 +54,15 @@ test "the address chooses the house, and a bad one gives the last house played" 
   }
 }
 
-test "a save with too many repairs is ignored" {
+// A new word list can lower a house's allowance.
+test "a save with too many repairs keeps its word, and the oldest repairs that are allowed" {
   tab = open_tab("/")
   tab.store(:local, "progress", `{"visits":[[1,{"walls":["BOLD","BAT"]}]]}`)
   tab.reload()
   expect walls(tab).starts_with("BOLD BAT")
   tab.store(:local, "progress", `{"visits":[[1,{"walls":["BOLD","CAT"]}]]}`)
   tab.reload()
-  expect walls(tab).starts_with("____") and repairs_left(tab) == 2
+  expect walls(tab) == "BOLD CAD DAC DACS SDACS" and repairs_left(tab) == 0
 }
 
 test "tabs share a house's walls, and leave other houses alone" {
