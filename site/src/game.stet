@@ -2,6 +2,7 @@
 import ./accident { Letter }
 import ./sign {
   Repair, Sign, Spot, dropped_repair_lost_its_letter, is_change, is_free, is_oldest_first,
+  lacks_only_latest_repairs,
 }
 
 pub type Refusal = bare_peg | no_repairs_left
@@ -27,6 +28,14 @@ pub fn Game.resumed(self, walls: [Text]) -> Game {
   // Any game in this house reopens from its walls just as it was, with the same repairs.
   claim every saved: Game {
     if saved.solution == @solution and saved.sign.reads(walls) { result == saved }
+  }
+
+  // Any other sign keeps its first word, and as many of its repairs as the house allows.
+  claim every saved: Sign {
+    if saved.history == @solution.history and saved.reads(walls) {
+      lacks_only_latest_repairs(saved, result.sign)
+        and result.sign.repair_count() == min(saved.repair_count(), @solution.repair_count())
+    }
   }
 
   sign = Sign.showing(@solution.history, walls)

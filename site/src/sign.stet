@@ -301,3 +301,16 @@ pub fn Sign.repairs(self) -> List<Repair> {
 
   repairs
 }
+
+// The first word is the same, no repair is new, and any that's gone came after all that are kept.
+pub spec fn lacks_only_latest_repairs(before: Sign, after: Sign) -> Bool {
+  after.history == before.history and after.walls[0] == before.walls[0] and every kept: Repair {
+    if after.has_repair(kept) {
+      before.has_repair(kept) and every gone: Repair {
+        if before.has_repair(gone) and not after.has_repair(gone) {
+          is_before(kept.spot, gone.spot.room, gone.spot.peg)
+        }
+      }
+    }
+  }
+}
