@@ -21,7 +21,7 @@ pub fn Game.of(solution: Sign) -> Game? {
   Game { solution, sign: Sign(solution.history) }
 }
 
-// Saved walls may have been edited by hand, so any that need too many repairs are ignored.
+// Saved walls may need too many repairs, since a new word list can lower the allowance.
 pub fn Game.resumed(self, walls: [Text]) -> Game {
   claim result.solution == @solution
 
@@ -38,8 +38,9 @@ pub fn Game.resumed(self, walls: [Text]) -> Game {
     }
   }
 
-  sign = Sign.showing(@solution.history, walls)
-  if sign.repair_count() <= @allowance() { Game { ..self, sign } } else { self }
+  var sign = Sign.showing(@solution.history, walls)
+  sign.keep_oldest_repairs(@allowance())
+  Game { ..self, sign }
 }
 
 pub fn Game.allowance(self) -> Int { @solution.repair_count() }

@@ -314,3 +314,37 @@ pub spec fn lacks_only_latest_repairs(before: Sign, after: Sign) -> Bool {
     }
   }
 }
+
+pub fn Sign.keep_oldest_repairs(edit self, limit: Size) {
+  claim lacks_only_latest_repairs(old self, self)
+  claim @repair_count() == min(old @repair_count(), limit)
+  claim if old @repair_count() <= limit { self == old self }
+
+  while @repair_count() > limit { @take_back_latest_repair() }
+}
+
+fn Sign.take_back_latest_repair(edit self) {
+  claim lacks_only_latest_repairs(old self, self)
+  claim @repair_count() == old @repair_count() - 1
+
+  latest = @repairs().last() else panic("there's a repair to take back")
+  spec before = self
+  @put(latest.spot, none)
+  prove every room in latest.spot.room + 1..room_count {
+    every index, peg in before.walls[room].pegs {
+      if peg.found is some(was) and peg.repair is some(now) {
+        not before.has_repair(Repair { spot: Spot { room, peg: index }, was, now })
+      }
+    }
+  }
+
+  prove every room in latest.spot.room + 1..room_count {
+    before.walls[room].repair_count() == 0 and @walls[room].repair_count() == 0
+  }
+
+  prove @walls[latest.spot.room].pegs
+    == before.walls[latest.spot.room].pegs[..latest.spot.peg]
+      + [@peg(latest.spot)]
+      + before.walls[latest.spot.room].pegs[latest.spot.peg + 1..]
+  prove @walls[latest.spot.room].repair_count() == before.walls[latest.spot.room].repair_count() - 1
+}
