@@ -65,6 +65,24 @@ test "a save with too many repairs keeps its word, and the oldest repairs that a
   expect walls(tab) == "BOLD CAD DAC DACS SDACS" and repairs_left(tab) == 0
 }
 
+// A new word list can light walls that were saved unlit, or give them a par that they meet.
+test "a house that opens lit keeps that win and its star, though no move is made" {
+  best = each("null", `{"words":["BEAT","BAT","TAB","TABS","STABS"],"repairs":0,"has_star":false}`)
+  tab = open_tab("/?house=2")
+  tab.store(:local, "progress", `{"visits":[[1,{"walls":["BEAT"],"best":` + best + `}]]}`)
+  if each(true, false) {
+    tab.visit("/?house=1")
+  } else {
+    tab.click("Houses")
+    tab.click(css(".plot:first-child"))
+  }
+
+  expect tab.is_visible("★ A perfect house! ★")
+  for label in ["Play again", "Houses"] { tab.click(label) }
+  expect tab.texts(css(".plot.lit small")) == ["BEAT BAT TAB TABS STABS"]
+  expect tab.count(css(".star")) == 1
+}
+
 test "tabs share a house's walls, and leave other houses alone" {
   set_time_limit(120s)
   (first, second, elsewhere) = (open_tab("/"), open_tab("/"), open_tab("/?house=2"))
