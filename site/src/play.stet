@@ -40,6 +40,13 @@ pub live can_redo = @steps.can_redo()
 tested claim @game.solution == @puzzle.fresh_game.solution
 tested claim @selected.peg < @game.sign.walls[@selected.room].pegs.size
 
+// A win or a star that the page shows is on the lane too, however it came about.
+tested claim if @is_lit {
+  @progress.visit(@number).best is some(best) and best.repairs <= @game.sign.repair_count()
+}
+
+tested claim if @has_star { @progress.visit(@number).has_star() }
+
 fn number_in_address() -> HouseNumber? { HouseNumber.of(try router.query("house")?.to_int()) }
 
 fn saved_game() -> Game { @puzzle.fresh_game.resumed(@progress.visit(@number).walls) }
