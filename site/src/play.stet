@@ -136,6 +136,17 @@ pub fn redo() {
 
 fn after_change() {
   @notice = none
+  save()
+}
+
+// A new word list can light saved walls, or earn them a star, before any move is made.
+task save_win_on_opening {
+  run while @progress.visit(@number).lacks_win(@game.sign, @puzzle.par)
+
+  save()
+}
+
+fn save() {
   (played, sign, par) = (@number, @game.sign, @puzzle.par)
   @saved.change(it => {
     it.last_house = played

@@ -12,6 +12,13 @@ pub Visit is Json
 
 pub fn Visit.has_star(self) -> Bool { @best is some(win) and win.has_star }
 
+// Whether the sign is a better win than this visit has, or earns a star that it hasn't.
+pub fn Visit.lacks_win(self, sign: Sign, par: Int) -> Bool {
+  if not sign.is_lit() { return false }
+  best = @best else return true
+  sign.repair_count() < best.repairs or (earns_star(sign, par) and not best.has_star)
+}
+
 pub data Progress { last_house: HouseNumber = 1, visits: Map<Int, Visit> = Map() }
 pub Progress is Json
 
