@@ -87,6 +87,14 @@ test "starting over twice takes one Undo" {
   expect walls(tab) == "BOLD BLD DLB DLBS XDLBS"
 }
 
+test "after Undo, the next letter takes the place of the one that was undone" {
+  tab = open_tab("/")
+  spell(tab, "bx")
+  tab.click("Undo")
+  spell(tab, "old")
+  expect walls(tab).starts_with("BOLD")
+}
+
 test "a hint keeps the player's own word, and selects the repair that's wasted" {
   tab = open_tab("/")
   spell(tab, "poet")
