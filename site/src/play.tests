@@ -2,7 +2,7 @@ import random
 import test_tabs { BrowserTab, css, open_tab }
 import ./accident { Letter }
 import ./game { Game }
-import ./helpers { lit_rooms, repair, repairs_left, spell, walls }
+import ./helpers { lit_rooms, pick, repair, repairs_left, spell, walls }
 import ./sign { Spot }
 import ./street { house_at }
 
@@ -144,4 +144,55 @@ test "after any moves and a reload, the page shows what the proved rules give" {
   expect refusals > 0 and refunds > 0 and model.sign.repair_count() > 0
   tab.reload()
   expect_shown(tab, model)
+}
+
+// The walls and the selected peg settle what the next key does.
+fn seen(tab: BrowserTab) -> (Text, Text?) { (walls(tab), helpers.selected(tab)) }
+
+test "after any moves, Undo returns to just before the last one, and Redo to just before Undo" {
+  set_time_limit(120s)
+  tab = open_tab("/?house=2")
+  var past = List<(Text, Text?)>(), undone = List<(Text, Text?)>()
+  var rng = random.new(2), now = seen(tab), redo_count = 0
+  for _ in 0..50 {
+    before = copy now
+    choice = rng.below(12)
+    if choice < 3 and past.pop() is some(earlier) {
+      tab.click("Undo")
+      now = seen(tab)
+      expect now == earlier
+      undone.push(before)
+    } else if choice < 5 and undone.pop() is some(later) {
+      tab.click("Redo")
+      now = seen(tab)
+      expect now == later
+      past.push(before)
+      redo_count += 1
+    } else {
+      take_any_step(tab, edit rng)
+      now = seen(tab)
+      if now.0 != before.0 {
+        past.push(before)
+        undone.clear()
+      }
+    }
+
+    expect tab.is_disabled("Undo") == past.is_empty()
+    expect tab.is_disabled("Redo") == undone.is_empty()
+  }
+
+  expect redo_count > 0
+  while past.pop() is some(earlier) {
+    tab.click("Undo")
+    expect seen(tab) == earlier
+  }
+}
+
+fn take_any_step(tab: BrowserTab, edit rng: random.Rng) {
+  match rng.below(8) {
+    0 => tab.click("Start over")
+    1 => pick(tab, rng.below(2), rng.below(3))
+    2 | 3 => tab.press("backspace")
+    else => tab.press(["j", "q", "x"][rng.below(3)])
+  }
 }
