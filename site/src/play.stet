@@ -16,6 +16,9 @@ import ./tune { tune_for }
 
 const first_peg = Spot { room: 0, peg: 0 }
 
+// Undo brings back the selection too, so that typing goes on from where it was.
+data Snapshot { game: Game, selected: Spot }
+
 live saved = storage.slot("progress", Progress {}, on.outside_change: follow_other_tab())
 pub live progress = @saved.value
 
@@ -25,7 +28,7 @@ pub live puzzle = @house.puzzle()
 
 pub var game = saved_game()
 pub var selected = first_peg
-var steps = History<Game>.new()
+var steps = History<Snapshot>.new()
 
 // It's shown in place of the usual advice, until the player's next move.
 pub var notice: Text? = none
@@ -75,13 +78,15 @@ pub fn select(spot: Spot) {
   @notice = none
 }
 
-pub fn move(direction: Direction) {
-  select(moved(@selected, direction, @game.sign.history.sizes()))
+pub fn move(direction: Direction) { select(neighbor(direction)) }
+
+fn neighbor(direction: Direction) -> Spot {
+  moved(@selected, direction, @game.sign.history.sizes())
 }
 
 // In a later room the selection stays put, so that several letters can be tried on one peg.
 pub fn write(letter: Letter) {
-  put(letter)
+  put(@selected, letter)
   if @selected.room == 0 { move(:right) }
 }
 
@@ -92,17 +97,17 @@ pub fn erase() {
     return
   }
 
-  if peg.found is none { move(:left) }
-  put(none)
+  put(if peg.found is none { neighbor(:left) } else { @selected }, none)
 }
 
-fn put(letter: Letter?) {
-  before = @game
-  refunded = @game.put(@selected, letter) catch refusal {
+fn put(spot: Spot, letter: Letter?) {
+  before = snapshot()
+  refunded = @game.put(spot, letter) catch refusal {
     @notice = advice.explain_refusal(refusal)
     return
   }
 
+  select(spot)
   end_step(before)
   for repair in refunded { toasts.show(advice.explain_refund(repair)) }
 }
@@ -114,24 +119,34 @@ pub fn ask_for_hint() {
 }
 
 pub fn start_over() {
-  before = @game
+  before = snapshot()
   @game.start_over()
   end_step(before)
   select(first_peg)
 }
 
-fn end_step(before: Game) {
-  if @game != before { @steps.record(before) }
-  music_box.play(tune_for(before.sign, @game.sign))
+fn snapshot() -> Snapshot { Snapshot { game: @game, selected: @selected } }
+
+fn end_step(before: Snapshot) {
+  if @game != before.game { @steps.record(before) }
+  music_box.play(tune_for(before.game.sign, @game.sign))
   after_change()
 }
 
 pub fn undo() {
-  if @steps.undo(edit @game) { after_change() }
+  var step = snapshot()
+  if @steps.undo(edit step) { restore(step) }
 }
 
 pub fn redo() {
-  if @steps.redo(edit @game) { after_change() }
+  var step = snapshot()
+  if @steps.redo(edit step) { restore(step) }
+}
+
+fn restore(step: Snapshot) {
+  @game = step.game
+  @selected = step.selected
+  after_change()
 }
 
 fn after_change() {

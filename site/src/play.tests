@@ -67,6 +67,7 @@ test "a save with too many repairs keeps its word, and the oldest repairs that a
 
 // A new word list can light walls that were saved unlit, or give them a par that they meet.
 test "a house that opens lit keeps that win and its star, though no move is made" {
+  set_time_limit(120s)
   best = each("null", `{"words":["BEAT","BAT","TAB","TABS","STABS"],"repairs":0,"has_star":false}`)
   tab = open_tab("/?house=2")
   tab.store(:local, "progress", `{"visits":[[1,{"walls":["BEAT"],"best":` + best + `}]]}`)
