@@ -48,6 +48,13 @@ test "the next house starts afresh, and the last one is as it was left" {
   expect walls(tab) == "BEAT BAT TAB TABS STABS"
 }
 
+test "choosing the house that's already open leaves Start over to be undone" {
+  tab = open_tab("/")
+  spell(tab, "bol")
+  for target in ["Start over", "Houses", css(".plot[aria-current]"), "Undo"] { tab.click(target) }
+  expect walls(tab).starts_with("BOL_")
+}
+
 test "typing while the lane is open leaves the walls alone" {
   tab = open_tab("/")
   tab.click("Houses")
