@@ -178,6 +178,11 @@ test "after any moves, Undo returns to just before the last one, and Redo to jus
       }
     }
 
+    if rng.chance(0.4) {
+      look_around(tab, edit rng)
+      expect seen(tab) == now
+    }
+
     expect tab.is_disabled("Undo") == past.is_empty()
     expect tab.is_disabled("Redo") == undone.is_empty()
   }
@@ -196,4 +201,16 @@ fn take_any_step(tab: BrowserTab, edit rng: random.Rng) {
     2 | 3 => tab.press("backspace")
     else => tab.press(["j", "q", "x"][rng.below(3)])
   }
+}
+
+// These are the ways to use the masthead without leaving the house. None may cost the player a
+// thing.
+fn look_around(tab: BrowserTab, edit rng: random.Rng) {
+  detours: List<List<Text>> = [
+    ["Houses", "Close"],
+    ["Houses", css(".plot[aria-current]")],
+    ["How to play", "Close"],
+    ["Mute", "Unmute"],
+  ]
+  for target in detours[rng.below(detours.size)] { tab.click(target) }
 }
