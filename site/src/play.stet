@@ -61,8 +61,11 @@ fn load_game() {
 }
 
 pub fn open_house(chosen: HouseNumber) {
-  @number = chosen
-  load_game()
+  if chosen != @number {
+    @number = chosen
+    load_game()
+  }
+
   @saved.change(it => it.last_house = chosen)
   router.replace("?house={chosen}")
 }
