@@ -1,4 +1,4 @@
-import test_tabs { BrowserTab, css, open_tab }
+import test_tabs { BrowserTab, css, open_blank_tab, open_tab }
 import ./helpers { lit_rooms, repair, selected, spell, walls }
 
 with test_tabs
@@ -97,6 +97,20 @@ test "all five rooms and the tray fit a phone, a tablet and a laptop" {
       expect room.y + room.height <= F64(height) and not room.overlaps(workbench)
     }
   }
+}
+
+// Buttons are larger where there's a touch screen.
+fn open_on_phone(house: Int, width: Int) -> BrowserTab {
+  tab = open_blank_tab()
+  tab.add_touch_screen()
+  tab.resize(width, 640)
+  tab.visit("/?house={house}")
+  tab
+}
+
+test "P can be tapped on a narrow phone, in a house with four repairs" {
+  key = open_on_phone(588, 320).bounding_box("P")
+  expect key.x + key.width <= 320.0
 }
 
 fn drawn(tab: BrowserTab, inside: Str) -> Text? { tab.attribute(css("{inside} .face"), "d") }
