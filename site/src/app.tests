@@ -113,6 +113,22 @@ test "P can be tapped on a narrow phone, in a house with four repairs" {
   expect key.x + key.width <= 320.0
 }
 
+// The page clips what's too wide, so `overflows_horizontally` wouldn't see this.
+test "every button is within a phone's width, whatever the allowance" {
+  set_time_limit(120s)
+  (house, allowance) = each((5, 1), (1, 2), (11, 3), (588, 4))
+  tab = open_on_phone(house, 320)
+  expect tab.count(css(".hammer")) == allowance
+  for width in [320, 340, 360, 390, 430] {
+    tab.resize(width, 640)
+    for button in tab.bounding_boxes(css("button")) {
+      expect button.x >= 0.0 and button.x + button.width <= F64(width)
+    }
+
+    expect not tab.overflows_horizontally(css(".workbench, .repairs"))
+  }
+}
+
 fn drawn(tab: BrowserTab, inside: Str) -> Text? { tab.attribute(css("{inside} .face"), "d") }
 
 test "the wood that's drawn is the letter after any repair, or the one that fell" {
