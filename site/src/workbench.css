@@ -72,3 +72,9 @@ p { margin: 0; }
 @media (width < 900px) and (height > 520px) {
   .workbench { position: sticky; bottom: 0; z-index: 3; }
 }
+
+/* Four hammers of the usual size wouldn't fit beside the tools. */
+@media (width < 360px) {
+  .repairs { gap: 1px; }
+  .hammer { width: 18px; height: 18px; font-size: 11px; }
+}
