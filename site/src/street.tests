@@ -21,6 +21,15 @@ test "a house that's made from its number can be lit with a few repairs" {
   }
 }
 
+// The very cheapest route from LLAMA has LAMA and LAMAS, which are rare.
+test "par counts an everyday solution whose first word has a cheaper route by rare words" {
+  house = house_at(24)
+  sign = Sign.showing(house.history, ["LLAMA", "LLAMA", "LLAMA", "LAMB", "LAMBS"])
+  expect sign.texts().all(word => words.is_everyday(word)) and sign.repair_count() == 1
+  puzzle = house.puzzle()
+  expect puzzle.par == 1 and puzzle.fresh_game.allowance() == 3
+}
+
 // Links and saved walls name a house only by its number.
 test "a number always means the same accidents" {
   expect house_at(13).history
