@@ -1,6 +1,7 @@
 // The sign through all five decades, and how a change to it ripples forward.
 import ./accident { Accident, Letter, letters_of, spells }
 import ./wall { Peg, Wall, keeps_surviving_repairs, repairs_dont_grow }
+import ./words { Vocabulary }
 
 pub const room_count = 5
 
@@ -231,6 +232,14 @@ pub fn Sign.is_lit(self) -> Bool {
 
 pub spec fn Sign.solves(self, history: History) -> Bool {
   @history == history and every wall in @walls { wall.shows_listed_word() }
+}
+
+pub spec fn Sign.solves_with(self, history: History, vocabulary: Vocabulary) -> Bool {
+  @solves(history) and every wall in @walls {
+    every word: Text {
+      if wall.shows(word) { vocabulary.has(word) }
+    }
+  }
 }
 
 pub spec fn Sign.repairs_after(self, room: Room) -> Int {

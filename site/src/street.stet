@@ -120,6 +120,15 @@ pub fn House.puzzle(self) -> Puzzle {
   claim result.fresh_game.solution.solves(@history) and result.fresh_game.sign.is_fresh()
   claim result.routes.history == @history
 
+  // No solution in everyday words beats par, and one meets it, so the star can always be earned.
+  claim every sign: Sign {
+    if sign.solves_with(@history, :everyday) { result.par <= sign.repair_count() }
+  }
+
+  claim any sign: Sign {
+    sign.solves_with(@history, :everyday) and sign.repair_count() == result.par
+  }
+
   routes = solve(@history)
   ranked = routes.everyday()
 

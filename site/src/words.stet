@@ -38,6 +38,16 @@ pub fn is_word(text: Str) -> Bool {
 
 pub fn is_everyday(text: Str) -> Bool { everyday.words.has(text) }
 
+// The words that a solution may use.
+pub type Vocabulary = everyday | listed
+
+pub fn Vocabulary.has(self, word: Str) -> Bool {
+  match self {
+    :everyday => is_everyday(word)
+    :listed => is_word(word)
+  }
+}
+
 // The everyday words come first.
 pub fn of_size(size: Int) -> List<Text> {
   claim every word: Text { result.has(word) == (is_listed(word) and word.size == size) }
