@@ -12,7 +12,7 @@ pub type Hint =
 
 // It's none once the house is lit.
 pub fn hint_for(game: Game, routes: Routes) -> Hint? {
-  require routes.history == game.sign.history
+  require routes.history == game.sign.history and routes.vocabulary == :listed
   claim if result is some(:give_up(_)) { first_word_cant_work(game) }
   claim if result is some(:start_with(word) | :give_up(word)) { game.solution.walls[0].shows(word) }
 

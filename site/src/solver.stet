@@ -6,7 +6,7 @@
 import ./accident { Accident, letters_of, spelling, spells }
 import ./sign { History, Room, Sign, follows, room_count }
 import ./wall { Peg, Wall }
-import ./words
+import ./words { Vocabulary }
 
 part proofs/solver
 
@@ -20,31 +20,35 @@ pub data Route { words: List<Text>, cost: Cost }
 // The best way on from a word. The cost includes that word's own rarity.
 data Step { next: Text?, cost: Cost }
 
-pub type Routes { pub readonly history: History, steps: List<Map<Text, Step>> }
+pub type Routes {
+  pub readonly history: History,
+  pub readonly vocabulary: Vocabulary,
+  steps: List<Map<Text, Step>>,
+}
   claim @steps.size == room_count
-  claim every room, steps in @steps { beats_signs(steps, @history, room) }
+  claim every room, steps in @steps { beats_signs(steps, @history, @vocabulary, room) }
 
-pub fn solve(history: History) -> Routes {
-  claim result.history == history
+pub fn solve(history: History, vocabulary: Vocabulary) -> Routes {
+  claim result.history == history and result.vocabulary == vocabulary
 
   sizes = history.sizes()
-  var steps: List<Map<Text, Step>> = [last_steps(history)]
+  var steps: List<Map<Text, Step>> = [last_steps(history, vocabulary)]
   for room, accident in reverse history.accidents {
-    invariant every index, known in steps { beats_signs(known, history, room + index) }
+    invariant every index, known in steps { beats_signs(known, history, vocabulary, room + index) }
 
-    earlier = steps_before(steps[0], accident, sizes[room])
-    proof one_room_earlier(history, room, sizes[room], earlier, steps[0])
+    earlier = steps_before(steps[0], accident, vocabulary, sizes[room])
+    proof one_room_earlier(history, vocabulary, room, sizes[room], earlier, steps[0])
     steps.insert(0, earlier)
   }
 
-  Routes { history, steps }
+  Routes { history, vocabulary, steps }
 }
 
 // The cheapest route from `word` in `room`, or none if it isn't a word that fits that wall.
 pub fn Routes.from(self, room: Room, word: Str) -> Route? {
   // Any way of lighting the house with that word in that room takes at least as many later repairs.
   claim every sign: Sign {
-    if sign.solves(@history) and sign.walls[room].shows(word) {
+    if sign.solves_with(@history, @vocabulary) and sign.walls[room].shows(word) {
       result is some(route) and route.cost.repairs <= sign.repairs_after(room)
     }
   }
@@ -66,21 +70,53 @@ pub fn Routes.everyday(self) -> List<Route> {
     .sorted_by(route => route.cost.repairs)
 }
 
-fn last_steps(history: History) -> Map<Text, Step> {
-  claim beats_signs(result, history, room_count - 1)
+// A solution that no other in these words beats.
+pub fn Routes.best(self) -> Sign {
+  claim result.solves_with(@history, @vocabulary)
+  claim every sign: Sign {
+    if sign.solves_with(@history, @vocabulary) { result.repair_count() <= sign.repair_count() }
+  }
+
+  first_steps = @steps[0]
+  word = first_steps.keys().min_by(it => first_steps[it].cost.repairs) else panic("a word fits")
+  route = @from(0, word) else panic("each first word has a route")
+  prove every _, step in first_steps { route.cost.repairs <= step.cost.repairs }
+  prove every sign: Sign {
+    if sign.solves_with(@history, @vocabulary) { route.cost.repairs <= sign.repair_count() }
+  } by {
+    prove sign.walls[0].shows_listed_word()
+    prove route.cost.repairs <= sign.repairs_after(0)
+  }
+
+  best = Sign.showing(@history, route.words)
+  is_solution = best.is_lit() and best.walls.all(wall => @vocabulary.has(wall.text()))
+  if not is_solution or best.repair_count() != route.cost.repairs {
+    panic("a route lights the house, with as many repairs as it says")
+  }
+
+  best
+}
+
+fn last_steps(history: History, vocabulary: Vocabulary) -> Map<Text, Step> {
+  claim beats_signs(result, history, vocabulary, room_count - 1)
 
   Map.of(
-    words.of_size(history.sizes()[room_count - 1]),
+    vocabulary.of_size(history.sizes()[room_count - 1]),
     word => (word, Step { next: none, cost: Cost { rare_words: rarity(word) } }),
   )
 }
 
-fn steps_before(later: Map<Text, Step>, accident: Accident, size: Size) -> Map<Text, Step> {
-  claim has_best_steps(result, size, accident, later)
+fn steps_before(
+  later: Map<Text, Step>,
+  accident: Accident,
+  vocabulary: Vocabulary,
+  size: Size,
+) -> Map<Text, Step> {
+  claim has_best_steps(result, vocabulary, size, accident, later)
 
   masks = masks_for(accident.size_after(size))
   cheapest = cheapest_by_pattern(later, masks)
-  listed = words.of_size(size)
+  listed = vocabulary.of_size(size)
   var steps = Map<Text, Step>()
   for index, word in listed {
     invariant every done in listed[..index] { steps.has(done) }

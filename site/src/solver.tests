@@ -3,7 +3,7 @@ import ./sign { Sign }
 const history = History { size: 4, accidents: [:fall(0), :add_s(3), :swap(0, 1), :fall(3)] }
 
 test "a route can begin in any room, but only at a word" {
-  routes = solve(history)
+  routes = solve(history, :listed)
   expect routes.from(0, "CART")
     == Route { words: ["CART", "ART", "ARTS", "RATS", "RAT"], cost: Cost {} }
   expect routes.from(3, "BATH") == Route { words: ["BATH", "BAT"], cost: Cost {} }
@@ -11,7 +11,7 @@ test "a route can begin in any room, but only at a word" {
 }
 
 test "each route lights the house, with as many repairs as it says" {
-  routes = solve(history).everyday()
+  routes = solve(history, :listed).everyday()
   expect routes.size > 100
   for route in routes {
     sign = Sign.showing(history, route.words)
@@ -31,7 +31,7 @@ fn differences(a: Str, b: Str) -> Int {
 
 test "the costs agree with a search of every pair of words" {
   small = History { size: 3, accidents: [:swap(0, 1), :add_s(0), :fall(2), :swap(0, 2)] }
-  routes = solve(small)
+  routes = solve(small, :listed)
   var later = words.of_size(3).map(word => (word, 0))
   for room, size in reverse [3, 3, 4, 3] {
     later = words.of_size(size).map(word => {

@@ -113,12 +113,12 @@ fn is_worth_playing(history: History) -> Bool {
     and Set.of(texts).size == room_count
 }
 
-// `par` is the fewest repairs in any of the everyday solutions that were found.
+// `par` is the fewest repairs that can light the house with everyday words.
 pub data Puzzle { fresh_game: Game, par: Int, routes: Routes }
 
 pub fn House.puzzle(self) -> Puzzle {
   claim result.fresh_game.solution.solves(@history) and result.fresh_game.sign.is_fresh()
-  claim result.routes.history == @history
+  claim result.routes.history == @history and result.routes.vocabulary == :listed
 
   // No solution in everyday words beats par, and one meets it, so the star can always be earned.
   claim every sign: Sign {
@@ -129,7 +129,7 @@ pub fn House.puzzle(self) -> Puzzle {
     sign.solves_with(@history, :everyday) and sign.repair_count() == result.par
   }
 
-  routes = solve(@history)
+  routes = solve(@history, :listed)
   ranked = routes.everyday()
 
   // The very cheapest solution is often a needle in a haystack, so the allowance comes from one
@@ -138,5 +138,8 @@ pub fn House.puzzle(self) -> Puzzle {
   candidates = ranked.filter(route => route.cost.repairs == repairs)
   chosen = candidates.max_by(route => Set.of(route.words).size) else ranked[0]
   fresh_game = Game.of(Sign.showing(@history, chosen.words)) else panic("a route is all words")
-  Puzzle { fresh_game, par: ranked[0].cost.repairs, routes }
+
+  // The ranking won't do for par, since it lacks any word that has a cheaper route by rare ones.
+  best = solve(@history, :everyday).best()
+  Puzzle { fresh_game, par: best.repair_count(), routes }
 }

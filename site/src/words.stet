@@ -48,6 +48,15 @@ pub fn Vocabulary.has(self, word: Str) -> Bool {
   }
 }
 
+pub fn Vocabulary.of_size(self, size: Int) -> List<Text> {
+  claim every word: Text { result.has(word) == (@has(word) and word.size == size) }
+
+  match self {
+    :everyday => everyday.of_size(size)
+    :listed => of_size(size)
+  }
+}
+
 // The everyday words come first.
 pub fn of_size(size: Int) -> List<Text> {
   claim every word: Text { result.has(word) == (is_listed(word) and word.size == size) }

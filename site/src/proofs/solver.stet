@@ -106,22 +106,28 @@ proof fn every_wall_is_tried(
 
 spec fn has_best_steps(
   steps: Map<Text, Step>,
+  vocabulary: Vocabulary,
   size: Size,
   accident: Accident,
   later: Map<Text, Step>,
 ) -> Bool {
   every word: Text {
-    if words.is_listed(word) and word.size == size {
+    if vocabulary.has(word) and word.size == size {
       steps.get(word) is some(step) and beats_walls(step, word, accident, later)
     }
   }
 }
 
 // Every lit sign's word in this room has a step, which costs no more than its later repairs do.
-spec fn beats_signs(steps: Map<Text, Step>, history: History, room: Int) -> Bool {
+spec fn beats_signs(
+  steps: Map<Text, Step>,
+  history: History,
+  vocabulary: Vocabulary,
+  room: Int,
+) -> Bool {
   0 <= room < room_count and every sign: Sign {
     every word: Text {
-      if sign.solves(history) and sign.walls[room].shows(word) {
+      if sign.solves_with(history, vocabulary) and sign.walls[room].shows(word) {
         steps.get(word) is some(step) and step.cost.repairs <= sign.repairs_after(room)
       }
     }
@@ -130,28 +136,29 @@ spec fn beats_signs(steps: Map<Text, Step>, history: History, room: Int) -> Bool
 
 proof fn one_room_earlier(
   history: History,
+  vocabulary: Vocabulary,
   room: Room,
   size: Size,
   steps: Map<Text, Step>,
   later: Map<Text, Step>,
 ) {
-  require beats_signs(later, history, room + 1)
-  require has_best_steps(steps, size, history.accidents[room], later)
+  require beats_signs(later, history, vocabulary, room + 1)
+  require has_best_steps(steps, vocabulary, size, history.accidents[room], later)
   require every sign: Sign {
     if sign.history == history { sign.walls[room].pegs.size == size }
   }
 
-  claim beats_signs(steps, history, room)
+  claim beats_signs(steps, history, vocabulary, room)
 
   prove every sign: Sign {
     every word: Text {
-      if sign.solves(history) and sign.walls[room].shows(word) {
+      if sign.solves_with(history, vocabulary) and sign.walls[room].shows(word) {
         steps.get(word) is some(step) and step.cost.repairs <= sign.repairs_after(room)
       }
     }
   } by {
     wall = sign.walls[room + 1]
-    prove words.is_listed(word)
+    prove vocabulary.has(word)
     prove follows(sign.walls[room], history.accidents[room], wall)
 
     // `beats_walls` covers the first of these terms, and `later` the second.
