@@ -203,8 +203,7 @@ fn take_any_step(tab: BrowserTab, edit rng: random.Rng) {
   }
 }
 
-// These are the ways to use the masthead without leaving the house. None may cost the player a
-// thing.
+// Uses the masthead, without leaving the house.
 fn look_around(tab: BrowserTab, edit rng: random.Rng) {
   detours: List<List<Text>> = [
     ["Houses", "Close"],

@@ -339,6 +339,8 @@ fn Sign.take_back_latest_repair(edit self) {
   latest = @repairs().last() else panic("there's a repair to take back")
   spec before = self
   @put(latest.spot, none)
+
+  // The later walls had no repairs, so this refunds none.
   prove every room in latest.spot.room + 1..room_count {
     every index, peg in before.walls[room].pegs {
       if peg.found is some(was) and peg.repair is some(now) {
@@ -351,9 +353,9 @@ fn Sign.take_back_latest_repair(edit self) {
     before.walls[room].repair_count() == 0 and @walls[room].repair_count() == 0
   }
 
-  prove @walls[latest.spot.room].pegs
-    == before.walls[latest.spot.room].pegs[..latest.spot.peg]
-      + [@peg(latest.spot)]
-      + before.walls[latest.spot.room].pegs[latest.spot.peg + 1..]
-  prove @walls[latest.spot.room].repair_count() == before.walls[latest.spot.room].repair_count() - 1
+  // Its own wall differs in just that peg.
+  spec (earlier, wall, at) =
+    (before.walls[latest.spot.room], @walls[latest.spot.room], latest.spot.peg)
+  prove wall.pegs == earlier.pegs[..at] + [wall.pegs[at]] + earlier.pegs[at + 1..]
+  prove wall.repair_count() == earlier.repair_count() - 1
 }

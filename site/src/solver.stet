@@ -80,6 +80,9 @@ pub fn Routes.best(self) -> Sign {
   first_steps = @steps[0]
   word = first_steps.keys().min_by(it => first_steps[it].cost.repairs) else panic("a word fits")
   route = @from(0, word) else panic("each first word has a route")
+
+  // Any solution costs at least what its first word's route does, and no route is cheaper than
+  // this.
   prove every _, step in first_steps { route.cost.repairs <= step.cost.repairs }
   prove every sign: Sign {
     if sign.solves_with(@history, @vocabulary) { route.cost.repairs <= sign.repair_count() }
