@@ -4,6 +4,10 @@ pub fn spell(tab: BrowserTab, word: Str) {
   for letter in word.chars { tab.press("{letter}") }
 }
 
+pub fn spell_on_tray(tab: BrowserTab, word: Str) {
+  for letter in word.chars { tab.tap("{letter}") }
+}
+
 pub fn pick(tab: BrowserTab, room: Int, peg: Int) { tab.click(css("#peg-{room}-{peg}")) }
 
 pub fn repair(tab: BrowserTab, room: Int, peg: Int, letter: Str) {

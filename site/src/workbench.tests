@@ -1,5 +1,5 @@
 import test_tabs { css, open_tab }
-import ./helpers { message, pick, repair, repairs_left, selected, spell, walls }
+import ./helpers { message, pick, repair, repairs_left, selected, spell, spell_on_tray, walls }
 
 with test_tabs
 
@@ -8,6 +8,24 @@ test "the tray spells and erases" {
   expect message(tab).starts_with("Spell a 4-letter word in the 1950s")
   for key in ["B", "X", "Erase", "E", "A", "Z"] { tab.click(key) }
   expect message(tab) == "BEAZ isn't in the word list. Try another first word."
+}
+
+test "a second first word is typed over the first, by keyboard or by tray" {
+  tab = open_tab("/")
+  if each(true, false) { spell(tab, "boldpoet") } else { spell_on_tray(tab, "BOLDPOET") }
+  expect walls(tab) == "POET PET TEP TEPS STEPS" and selected(tab) == "1950s, letter 1: P"
+}
+
+test "Erase takes down the last letter straight after it's typed, and otherwise the selected one" {
+  tab = open_tab("/")
+  spell(tab, "bolx")
+  tab.click("Erase")
+  expect walls(tab).starts_with("BOL_") and selected(tab) == "1950s, letter 4: bare"
+  spell(tab, "d")
+  expect walls(tab).starts_with("BOLD")
+  pick(tab, 0, 0)
+  tab.click("Erase")
+  expect walls(tab).starts_with("_OLD")
 }
 
 test "a repair is counted once, changes only later rooms, and can be taken back" {
