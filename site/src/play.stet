@@ -30,6 +30,9 @@ pub var game = saved_game()
 pub var selected = first_peg
 var steps = History<Snapshot>.new()
 
+// The last thing done was to put a letter on the first wall's last peg.
+var has_just_wrapped = false
+
 // It's shown in place of the usual advice, until the player's next move.
 pub var notice: Text? = none
 
@@ -78,6 +81,7 @@ fn follow_other_tab() {
 
 pub fn select(spot: Spot) {
   @selected = spot
+  @has_just_wrapped = false
   @notice = none
 }
 
@@ -87,13 +91,26 @@ fn neighbor(direction: Direction) -> Spot {
   moved(@selected, direction, @game.sign.history.sizes())
 }
 
-// In a later room the selection stays put, so that several letters can be tried on one peg.
+fn last_peg() -> Spot { Spot { room: 0, peg: @game.sign.history.size - 1 } }
+
+// The selection goes round the first wall, so that one word can be typed over another. In a later
+// room it stays put, so that several letters can be tried on one peg.
 pub fn write(letter: Letter) {
   put(@selected, letter)
-  if @selected.room == 0 { move(:right) }
+  if @selected == last_peg() {
+    select(first_peg)
+    @has_just_wrapped = true
+  } else if @selected.room == 0 {
+    move(:right)
+  }
 }
 
 pub fn erase() {
+  if @has_just_wrapped {
+    put(last_peg(), none)
+    return
+  }
+
   peg = @game.sign.peg(@selected)
   if @selected.room > 0 and peg.repair is none {
     @notice = advice.nothing_to_erase
@@ -148,7 +165,7 @@ pub fn redo() {
 
 fn restore(step: Snapshot) {
   @game = step.game
-  @selected = step.selected
+  select(step.selected)
   after_change()
 }
 

@@ -28,6 +28,19 @@ test "Erase takes down the last letter straight after it's typed, and otherwise 
   expect walls(tab).starts_with("_OLD")
 }
 
+test "after an Undo or a hint, Erase takes down the selected letter" {
+  tab = open_tab("/")
+  spell(tab, "bolx")
+  for target in ["Erase", "Undo"] { tab.click(target) }
+  expect selected(tab) == "1950s, letter 1: B"
+  tab.click("Erase")
+  expect walls(tab).starts_with("_OLX")
+  spell(tab, "bolx")
+  tab.click("Hint")
+  tab.click("Erase")
+  expect walls(tab).starts_with("_OLX")
+}
+
 test "a repair is counted once, changes only later rooms, and can be taken back" {
   tab = open_tab("/")
   spell(tab, "bold")
