@@ -1,5 +1,5 @@
-import test_tabs { BrowserTab, css, open_blank_tab, open_tab }
-import ./helpers { lit_rooms, repair, selected, spell, walls }
+import test_tabs { BrowserTab, css, open_tab }
+import ./helpers { lit_rooms, open_on_phone, repair, selected, spell, spell_on_tray, walls }
 
 with test_tabs
 
@@ -99,13 +99,13 @@ test "all five rooms and the tray fit a phone, a tablet and a laptop" {
   }
 }
 
-// Buttons are larger where there's a touch screen.
-fn open_on_phone(house: Int, width: Int) -> BrowserTab {
-  tab = open_blank_tab()
-  tab.add_touch_screen()
-  tab.resize(width, 640)
-  tab.visit("/?house={house}")
-  tab
+test "a short phone shows all five walls and every key as a word is tapped out" {
+  tab = open_on_phone(1, 375, height: 600)
+  spell_on_tray(tab, "BOLD")
+  expect walls(tab) == "BOLD BLD DLB DLBS SDLBS"
+  workbench = tab.bounding_box(css(".workbench"))
+  for peg in tab.bounding_boxes(css(".peg")) { expect peg.y >= 0.0 and not peg.overlaps(workbench) }
+  for key in tab.bounding_boxes(css(".key")) { expect key.y + key.height <= 600.0 }
 }
 
 test "P can be tapped on a narrow phone, in a house with four repairs" {

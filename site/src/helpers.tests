@@ -1,4 +1,13 @@
-import test_tabs { BrowserTab, css }
+import test_tabs { BrowserTab, css, open_blank_tab }
+
+// Buttons are larger where there's a touch screen.
+pub fn open_on_phone(house: Int, width: Int, height: Int = 640) -> BrowserTab {
+  tab = open_blank_tab()
+  tab.add_touch_screen()
+  tab.resize(width, height)
+  tab.visit("/?house={house}")
+  tab
+}
 
 pub fn spell(tab: BrowserTab, word: Str) {
   for letter in word.chars { tab.press("{letter}") }
