@@ -1,4 +1,4 @@
-import test_tabs { BrowserTab, css, open_blank_tab }
+import test_tabs { BoundingBox, BrowserTab, css, open_blank_tab }
 
 // Buttons are larger where there's a touch screen.
 pub fn open_on_phone(house: Int, width: Int, height: Int = 640) -> BrowserTab {
@@ -51,4 +51,9 @@ pub fn repairs_left(tab: BrowserTab) -> Int {
   left = tab.count(css(".hammer:not(.spent)"))
   expect tab.texts(css(".repairs"))[0].starts_with("{left} of {tab.count(css(".hammer"))} repair")
   left
+}
+
+pub fn is_within(inner: BoundingBox, outer: BoundingBox) -> Bool {
+  outer.x <= inner.x and inner.x + inner.width <= outer.x + outer.width
+    and outer.y <= inner.y and inner.y + inner.height <= outer.y + outer.height
 }
