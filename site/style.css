@@ -44,11 +44,23 @@ dialog h2 { margin: 0; color: var(--lamplight); font-size: 28px; font-style: ita
 @media (width < 900px) {
   /* A phone shows only the middle of each room, so that the letters stay large enough to tap. */
   :root {
-    --u: min(100vw / 580, max(0.53px, (100svh - 282px) / 835));
+    /* The masthead and the workbench take this much of a touch screen, and the house has the rest. */
+    --bars: 296px;
+    --u: min(100vw / 580, max(0.53px, (100svh - var(--bars)) / 840));
     scroll-padding-bottom: 250px;
   }
 
-  main { grid-template: "masthead" auto "house" 1fr "workbench" auto / min(100%, 744 * var(--u)); }
+  main {
+    grid-template: "masthead" auto "house" 1fr "workbench" auto / min(100%, max(394px, 744 * var(--u)));
+  }
+}
+
+/* On a short phone the house is 632 units high, since it loses its roof, its stone and some floor. */
+@media (width < 900px) and (520px < height < 760px) {
+  :root {
+    --bars: 268px;
+    --u: min(100vw / 580, max(0.5px, (100svh - var(--bars)) / 632));
+  }
 }
 
 @media (prefers-reduced-motion: reduce) {

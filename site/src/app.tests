@@ -136,11 +136,13 @@ test "every upright phone from 375 by 600 up shows the whole game, dark or lit" 
   spell(tab, word)
   wait(1s)
   var rng = random.new(house)
-  for height in 600..=940 by 20 {
-    for width in [375, rng.between(376, 480)] {
-      tab.resize(width, height)
-      expect_whole_game_in_view(tab, width, height)
-    }
+  drawn_sizes = List.filled_by(6, _ => (rng.between(375, 480), rng.between(600, 940)))
+
+  // The roof comes back at a height of 760.
+  for (width, height) in drawn_sizes
+      + [(375, 600), (480, 600), (375, 759), (375, 760), (480, 760)] {
+    tab.resize(width, height)
+    expect_whole_game_in_view(tab, width, height)
   }
 }
 

@@ -40,3 +40,8 @@ svg {
   55% { opacity: 1; translate: 0 2px; }
   75% { translate: 0 -5px; }
 }
+
+/* Two lines have to fit between the rooms. */
+@media (width < 900px) {
+  p { font-size: max(min(10.5px, 20 * var(--u)), 13 * var(--u)); line-height: 1; }
+}

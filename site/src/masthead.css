@@ -15,3 +15,8 @@ nav { display: flex; align-items: center; }
   .tagline, .difficulty, .label { display: none; }
   nav button { width: 32px; padding: 0; }
 }
+
+@media (width < 900px) and (520px < height < 760px) {
+  header { padding-top: 0; }
+  h1 { font-size: min(5.4vw, 21px); }
+}

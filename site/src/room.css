@@ -100,3 +100,7 @@ h2 { left: calc(6 * var(--u)); font-size: max(13px, 16 * var(--u)); }
   line-height: 1.45;
   white-space: nowrap;
 }
+
+@media (width < 900px) and (520px < height < 760px) {
+  .room { height: calc(90 * var(--u)); }
+}

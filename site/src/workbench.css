@@ -78,3 +78,10 @@ p { margin: 0; }
   .repairs { gap: 1px; }
   .hammer { width: 18px; height: 18px; font-size: 11px; }
 }
+
+@media (width < 900px) and (520px < height < 760px) {
+  .workbench { --tray-height: 120px; gap: 2px; padding-block: 2px 8px; }
+  .advice { min-height: 2.7em; }
+  .tray { gap: 6px; }
+  .key { height: 36px; }
+}

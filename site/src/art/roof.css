@@ -30,3 +30,7 @@ text { fill: #ffeacb; font-family: var(--font-heading); text-anchor: middle; }
   20% { opacity: 0.55; }
   100% { transform: translate(46px, -22px) scale(2); }
 }
+
+@media (width < 900px) and (520px < height < 760px) {
+  .roof { display: none; }
+}
