@@ -45,7 +45,7 @@ dialog h2 { margin: 0; color: var(--lamplight); font-size: 28px; font-style: ita
   /* A phone shows only the middle of each room, so that the letters stay large enough to tap. */
   :root {
     /* The masthead and the workbench take this much of a touch screen, and the house has the rest. */
-    --bars: 296px;
+    --bars: 314px;
     --u: min(100vw / 580, max(0.53px, (100svh - var(--bars)) / 840));
     scroll-padding-bottom: 250px;
   }
@@ -58,7 +58,7 @@ dialog h2 { margin: 0; color: var(--lamplight); font-size: 28px; font-style: ita
 /* On a short phone the house is 632 units high, since it loses its roof, its stone and some floor. */
 @media (width < 900px) and (520px < height < 760px) {
   :root {
-    --bars: 268px;
+    --bars: 284px;
     --u: min(100vw / 580, max(0.5px, (100svh - var(--bars)) / 632));
   }
 }

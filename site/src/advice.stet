@@ -1,5 +1,5 @@
 // What the page tells the player.
-import ./decade { decade_of }
+import ./decade { Decade, decade_of }
 import ./game { Game, Refusal }
 import ./hint { Hint }
 import ./sign { Repair, Spot }
@@ -49,9 +49,16 @@ pub table explain_refusal(refusal: Refusal) -> Str {
 pub const nothing_to_erase =
   "This letter has no repair to take back. To respell the word, select the 1950s."
 
-pub fn explain_refund(repair: Repair) -> Text {
-  decade = decade_of(repair.spot.room).label
-  "Repair refunded: that “{Char(repair.was)}” no longer reaches the {decade}."
+pub fn explain_refunds(refunded: [Repair]) -> Text {
+  decades = Decade.all.filter(decade => refunded.any(it => decade_of(it.spot.room) == decade))
+  labels = decades.map(decade => Text(decade.label))
+  last = labels.last() else panic("there's a refund to explain")
+  if refunded is [repair] {
+    return "Repair refunded: that “{Char(repair.was)}” no longer reaches the {last}."
+  }
+
+  others = if labels.size > 1 { "{labels[..labels.size - 1].join(", ")} and " } else { "" }
+  "{refunded.size} repairs refunded from the {others}{last}."
 }
 
 pub fn explain_hint(hint: Hint, game: Game) -> Text {

@@ -46,6 +46,8 @@ pub fn lit_rooms(tab: BrowserTab) -> List<Text> { tab.texts(css(".room.lit h2"))
 
 pub fn message(tab: BrowserTab) -> Text { tab.texts(css(".advice")).join("") }
 
+pub fn refund_notice(tab: BrowserTab) -> Text? { tab.texts(css(".refunds p")).first() }
+
 // It also checks that the hammers agree with the words beside them.
 pub fn repairs_left(tab: BrowserTab) -> Int {
   left = tab.count(css(".hammer:not(.spent)"))
@@ -54,6 +56,8 @@ pub fn repairs_left(tab: BrowserTab) -> Int {
 }
 
 pub fn is_within(inner: BoundingBox, outer: BoundingBox) -> Bool {
-  outer.x <= inner.x and inner.x + inner.width <= outer.x + outer.width
-    and outer.y <= inner.y and inner.y + inner.height <= outer.y + outer.height
+  outer.x <= inner.x
+    and inner.x + inner.width <= outer.x + outer.width
+    and outer.y <= inner.y
+    and inner.y + inner.height <= outer.y + outer.height
 }

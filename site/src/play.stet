@@ -2,7 +2,6 @@
 import router
 import storage
 import extra/undo { History }
-import widgets/toasts
 import ./accident { Letter }
 import ./advice
 import ./cursor { Direction, moved }
@@ -10,14 +9,15 @@ import ./game { Game }
 import ./hint { hint_for }
 import ./music_box
 import ./progress { Progress, earns_star }
-import ./sign { Spot }
+import ./refunds
+import ./sign { Repair, Spot }
 import ./street { HouseNumber, house_at }
 import ./tune { tune_for }
 
 const first_peg = Spot { room: 0, peg: 0 }
 
 // Undo brings back the selection too, so that typing goes on from where it was.
-data Snapshot { game: Game, selected: Spot }
+data Snapshot { game: Game, selected: Spot, last_refunds: List<Repair> }
 
 live saved = storage.slot("progress", Progress {}, on.outside_change: follow_other_tab())
 pub live progress = @saved.value
@@ -29,6 +29,9 @@ pub live puzzle = @house.puzzle()
 pub var game = saved_game()
 pub var selected = first_peg
 var steps = History<Snapshot>.new()
+
+// What the move that led to this game refunded, for Undo to withdraw and Redo to tell again.
+var last_refunds: List<Repair> = []
 
 // The last thing done was to put a letter on the first wall's last peg.
 var has_just_wrapped = false
@@ -60,6 +63,7 @@ fn saved_game() -> Game { @puzzle.fresh_game.resumed(@progress.visit(@number).wa
 fn load_game() {
   @game = saved_game()
   @steps.clear()
+  refunds.clear()
   select(first_peg)
 }
 
@@ -128,8 +132,7 @@ fn put(spot: Spot, letter: Letter?) {
   }
 
   select(spot)
-  end_step(before)
-  for repair in refunded { toasts.show(advice.explain_refund(repair)) }
+  end_step(before, refunded)
 }
 
 pub fn ask_for_hint() {
@@ -141,30 +144,42 @@ pub fn ask_for_hint() {
 pub fn start_over() {
   before = snapshot()
   @game.start_over()
-  end_step(before)
+  end_step(before, [])
   select(first_peg)
 }
 
-fn snapshot() -> Snapshot { Snapshot { game: @game, selected: @selected } }
+fn snapshot() -> Snapshot {
+  Snapshot { game: @game, selected: @selected, last_refunds: @last_refunds }
+}
 
-fn end_step(before: Snapshot) {
-  if @game != before.game { @steps.record(before) }
+fn end_step(before: Snapshot, refunded: [Repair]) {
+  if @game != before.game {
+    @steps.record(before)
+    @last_refunds = refunded
+  }
+
+  refunds.tell(refunded)
   music_box.play(tune_for(before.game.sign, @game.sign))
   after_change()
 }
 
 pub fn undo() {
   var step = snapshot()
-  if @steps.undo(edit step) { restore(step) }
+  if not @steps.undo(edit step) { return }
+  refunds.withdraw_latest(@last_refunds.size)
+  restore(step)
 }
 
 pub fn redo() {
   var step = snapshot()
-  if @steps.redo(edit step) { restore(step) }
+  if not @steps.redo(edit step) { return }
+  refunds.tell(step.last_refunds)
+  restore(step)
 }
 
 fn restore(step: Snapshot) {
   @game = step.game
+  @last_refunds = step.last_refunds
   select(step.selected)
   after_change()
 }

@@ -1,8 +1,8 @@
 import random
-import test_tabs { BrowserTab, css, open_tab }
+import test_tabs { BrowserTab, css, open_tab, wait }
 import ./accident { Letter }
 import ./game { Game }
-import ./helpers { lit_rooms, pick, repair, repairs_left, spell, walls }
+import ./helpers { lit_rooms, pick, refund_notice, repair, repairs_left, spell, walls }
 import ./sign { Spot }
 import ./street { house_at }
 
@@ -140,6 +140,14 @@ test "after any moves and a reload, the page shows what the proved rules give" {
 
     refunds += refunded.size
     expect_shown(tab, model)
+    told = refund_notice(tab) else ""
+    expect told.is_empty() == refunded.is_empty()
+    expect refunded.size < 2 or told.starts_with("{refunded.size} repairs")
+    for later in 1..5 {
+      expect told.contains("19{5 + later}0s") == refunded.any(it => it.spot.room == later)
+    }
+
+    if not refunded.is_empty() { wait(5s) }
   }
 
   expect refusals > 0 and refunds > 0 and model.sign.repair_count() > 0

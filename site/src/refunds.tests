@@ -1,5 +1,7 @@
-import test_tabs { BoundingBox, BrowserTab, css, wait }
-import ./helpers { is_within, open_on_phone, pick, repair, repairs_left, spell, walls }
+import test_tabs { BoundingBox, BrowserTab, css, open_tab, wait }
+import ./helpers {
+  is_within, open_on_phone, pick, refund_notice, repair, repairs_left, spell, walls,
+}
 
 with test_tabs
 
@@ -27,7 +29,7 @@ test "while three refunds are told, a tap on any peg selects it" {
     }
   }
 
-  expect tab.has_text(css("body"), "refunded")
+  expect refund_notice(tab) == "3 repairs refunded from the 1960s."
 }
 
 // Four decades make the longest notice.
@@ -45,10 +47,11 @@ test "on any screen, a refund's notice is in view, and neither covers nor shifts
     tab.resize(width, height)
     tab.press("q")
     wait(1s)
+    expect refund_notice(tab) == "4 repairs refunded from the 1960s, 1970s, 1980s and 1990s."
     screen = BoundingBox { x: 0.0, y: 0.0, width: F64(width), height: F64(height) }
-    (told, buttons) = (tab.bounding_boxes(notices()), tab.bounding_boxes(css("button")))
-    expect not told.is_empty() and not tab.overflows_horizontally(notices())
-    for notice in told {
+    (shown, buttons) = (tab.bounding_boxes(notices()), tab.bounding_boxes(css("button")))
+    expect not shown.is_empty() and not tab.overflows_horizontally(notices())
+    for notice in shown {
       expect is_within(notice, screen) and not buttons.any(button => button.overlaps(notice))
     }
 
@@ -56,4 +59,37 @@ test "on any screen, a refund's notice is in view, and neither covers nor shifts
     expect tab.count(notices()) == 0 and tab.bounding_boxes(css("button")) == buttons
     tab.press("ctrl+z")
   }
+}
+
+test "refunds add up until five seconds pass without one, whatever else is pressed" {
+  tab = open_tab("/")
+  spell(tab, "bold")
+  repair(tab, 3, 0, "x")
+  repair(tab, 1, 0, "y")
+  repair(tab, 0, 3, "t")
+  expect refund_notice(tab) == "Repair refunded: that “D” no longer reaches the 1980s."
+  wait(4s)
+  spell(tab, "c")
+  for target in ["Hint", css("#peg-2-0"), "Erase", "Start over"] { tab.click(target) }
+  wait(4s)
+  expect refund_notice(tab) == "2 repairs refunded from the 1960s and 1980s."
+  wait(1s)
+  expect refund_notice(tab) is none
+}
+
+test "Undo withdraws a refund, Redo tells it again, and another house has no notice" {
+  set_time_limit(120s)
+  tab = open_tab("/?house=11")
+  type_over_three_repairs(tab)
+
+  // PLANT's L, A and T each refunded a repair.
+  for _ in 0..2 { tab.click("Undo") }
+  expect refund_notice(tab) == "2 repairs refunded from the 1960s." and repairs_left(tab) == 2
+  wait(5s)
+  tab.click("Undo")
+  expect refund_notice(tab) is none and repairs_left(tab) == 1
+  for _ in 0..3 { tab.click("Redo") }
+  expect refund_notice(tab) == "2 repairs refunded from the 1960s." and repairs_left(tab) == 3
+  for target in ["Houses", css(".plot:first-child")] { tab.click(target) }
+  expect refund_notice(tab) is none
 }

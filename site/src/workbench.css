@@ -1,9 +1,10 @@
 .workbench {
   --tray-height: 170px;
+  --refunds-height: 20px;
   grid-area: workbench;
   align-self: start;
   display: grid;
-  gap: 12px;
+  gap: 6px;
   padding: 16px;
   border: 1px solid #ffffff1c;
   border-radius: 16px;
@@ -62,7 +63,7 @@ p { margin: 0; }
 .erase { width: calc(20% - 3.2px); font-size: 14px; }
 
 @media (width < 900px) {
-  .workbench { --tray-height: 128px; gap: 4px; padding: 4px 8px 12px; border-radius: 16px 16px 0 0; }
+  .workbench { --tray-height: 128px; --refunds-height: 16px; gap: 4px; padding: 4px 8px 12px; border-radius: 16px 16px 0 0; }
   .advice { min-height: 2.9em; font-size: min(15px, 3.9vw); }
   .tray { gap: 7px; }
   .tray small { display: none; }

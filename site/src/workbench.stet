@@ -4,6 +4,7 @@ import ./accident { Letter }
 import ./celebration { Celebration }
 import ./play
 import ./controls { Tool }
+import ./refunds { RefundNotice }
 
 const key_rows: List<Text> = ["QWERTYUIOP", "ASDFGHJKL", "ZXCVBNM"]
 
@@ -21,6 +22,7 @@ pub view Workbench() {
       <Tool label="Redo" icon={icons.redo_2} disabled={not play.can_redo} on.click={play.redo()}/>
       <Tool label="Start over" icon={icons.paint_roller} on.click={play.start_over()}/>
     </div>
+    <RefundNotice/>
     <p class="advice" class.notice={play.notice is not none} role="status">{play.message}</p>
     if play.is_lit { <Celebration/> } else { <LetterTray/> }
   </section>

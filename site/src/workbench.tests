@@ -1,5 +1,7 @@
 import test_tabs { css, open_tab }
-import ./helpers { message, pick, repair, repairs_left, selected, spell, spell_on_tray, walls }
+import ./helpers {
+  message, pick, refund_notice, repair, repairs_left, selected, spell, spell_on_tray, walls,
+}
 
 with test_tabs
 
@@ -73,7 +75,7 @@ test "a repair is refunded when its letter goes, and Undo brings both back" {
   repair(tab, 1, 1, "a")
   pick(tab, 0, 0)
   spell(tab, "wi")
-  expect repairs_left(tab) == 1 and tab.count(css(".toast")) == 0
+  expect repairs_left(tab) == 1 and refund_notice(tab) is none
   spell(tab, "n")
   expect tab.is_visible("Repair refunded: that “L” no longer reaches the 1960s.")
   expect walls(tab).starts_with("WIND WND") and repairs_left(tab) == 2
@@ -83,17 +85,16 @@ test "a repair is refunded when its letter goes, and Undo brings both back" {
   expect walls(tab).starts_with("WIND WND") and tab.is_disabled("Redo")
 }
 
-test "each refund has a notice, but a repair that's recarved or taken back has none" {
+test "each refund is told, but not a repair that's recarved or taken back" {
   tab = open_tab("/")
   spell(tab, "bold")
   repair(tab, 1, 1, "e")
   for key in ["i", "backspace", "a"] { tab.press(key) }
   repair(tab, 3, 1, "u")
-  expect repairs_left(tab) == 0 and tab.count(css(".toast")) == 0
+  expect repairs_left(tab) == 0 and refund_notice(tab) is none
   repair(tab, 0, 2, "backspace")
-  expect repairs_left(tab) == 2 and tab.count(css(".toast")) == 2
-  expect tab.is_visible("Repair refunded: that “L” no longer reaches the 1960s.")
-  expect tab.is_visible("Repair refunded: that “A” no longer reaches the 1980s.")
+  expect repairs_left(tab) == 2
+    and refund_notice(tab) == "2 repairs refunded from the 1960s and 1980s."
 }
 
 test "the keys that glow are the ones that make a word, while there's a repair to spend" {
