@@ -20,6 +20,15 @@ test "a win lights the house on the lane, and a star needs par" {
   expect tab.count(css(".plot")) == 12 and tab.count(css(".star")) == 0
 }
 
+test "a star that was earned earlier isn't offered again" {
+  tab = open_tab("/")
+  spell(tab, "plot")
+  tab.click("Play again")
+  spell(tab, "poet")
+  repair(tab, 1, 1, "o")
+  expect message(tab) == "You lit the house with 1 repair. You already have this house's star."
+}
+
 test "a better win replaces the best, and a worse one doesn't" {
   set_time_limit(120s)
   tab = open_tab("/")
