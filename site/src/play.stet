@@ -56,6 +56,11 @@ tested claim if @is_lit {
 
 tested claim if @has_star { @progress.visit(@number).has_star() }
 
+// A lit house offers its star just when the lane doesn't have it.
+tested claim if @is_lit and @notice is none {
+  @message.contains("For a star") != @progress.visit(@number).has_star()
+}
+
 fn number_in_address() -> HouseNumber? { HouseNumber.of(try router.query("house")?.to_int()) }
 
 fn saved_game() -> Game { @puzzle.fresh_game.resumed(@progress.visit(@number).walls) }
