@@ -4,10 +4,11 @@ import ./game { Game, Refusal }
 import ./hint { Hint }
 import ./sign { Repair, Spot }
 
-pub fn next_step(game: Game, selected: Spot, par: Int) -> Text {
+// `has_star` says whether this house's star has been earned, in this game or an earlier one.
+pub fn next_step(game: Game, selected: Spot, par: Int, has_star: Bool) -> Text {
   walls = game.sign.walls
-  room =
-    walls.find_where(wall => not wall.is_lit()) else return praise(game.sign.repair_count(), par)
+  room = walls.find_where(wall => not wall.is_lit())
+    else return praise(game.sign.repair_count(), par, has_star)
   if not walls[0].is_full() {
     return "Spell a {walls[0].pegs.size}-letter word in the 1950s. Can you keep a real word on the wall for five decades?"
   }
@@ -25,8 +26,10 @@ pub fn next_step(game: Game, selected: Spot, par: Int) -> Text {
   "{walls[room].text()} isn't in the word list. {remedy}"
 }
 
-fn praise(used: Int, par: Int) -> Text {
-  verdict = if used > par {
+fn praise(used: Int, par: Int, has_star: Bool) -> Text {
+  verdict = if used > par and has_star {
+    "You already have this house's star."
+  } else if used > par {
     "For a star, find a way with {count_repairs(par)}."
   } else if used == par {
     "That matches the game's best."
