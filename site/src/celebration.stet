@@ -1,4 +1,4 @@
-// What takes the place of the letter tray while the house is lit.
+// What takes the place of the letter tray when the house lights up.
 import browser
 import icons { Icon }
 import widgets/toasts

@@ -36,6 +36,9 @@ var last_refunds: List<Repair> = []
 // The last thing done was to put a letter on the first wall's last peg.
 var has_just_wrapped = false
 
+// A peg of the lit house has been tapped, so the tray shows in place of the celebration.
+pub var is_reworking = false
+
 // It's shown in place of the usual advice, until the player's next move.
 pub var notice: Text? = none
 
@@ -48,6 +51,7 @@ pub live can_redo = @steps.can_redo()
 // Every page test checks these after each event.
 tested claim @game.solution == @puzzle.fresh_game.solution
 tested claim @selected.peg < @game.sign.walls[@selected.room].pegs.size
+tested claim if @is_reworking { @is_lit }
 
 // A win or a star that the page shows is on the lane too, however it came about.
 tested claim if @is_lit {
@@ -69,6 +73,7 @@ fn load_game() {
   @game = saved_game()
   @steps.clear()
   refunds.clear()
+  stop_reworking()
   select(first_peg)
 }
 
@@ -88,11 +93,18 @@ fn follow_other_tab() {
   if saved_game() != @game { load_game() }
 }
 
-pub fn select(spot: Spot) {
+fn select(spot: Spot) {
   @selected = spot
   @has_just_wrapped = false
   @notice = none
 }
+
+pub fn tap_peg(spot: Spot) {
+  select(spot)
+  @is_reworking = @is_lit
+}
+
+pub fn stop_reworking() { @is_reworking = false }
 
 pub fn move(direction: Direction) { select(neighbor(direction)) }
 
@@ -191,6 +203,7 @@ fn restore(step: Snapshot) {
 
 fn after_change() {
   @notice = none
+  if not @is_lit { stop_reworking() }
   save()
 }
 

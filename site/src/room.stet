@@ -37,7 +37,7 @@ view PegButton(spot: Spot, peg: Peg, paint: Paint) {
     aria-label={describe(spot, peg)}
     aria-pressed={@is_selected}
     tabindex={if @is_selected { 0 } else { -1 }}
-    on.click={play.select(spot)}
+    on.click={play.tap_peg(spot)}
   >
     <svg viewBox="0 0 62 74" aria-hidden="true">
       if peg.letter() is some(letter) {

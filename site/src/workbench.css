@@ -17,6 +17,7 @@ p { margin: 0; }
 .tools { display: flex; align-items: center; }
 .repairs { display: flex; flex: 1; align-items: center; gap: 3px; }
 .count { margin-left: 4px; font-size: 13px; font-weight: 600; line-height: 1.1; }
+.done { font-size: 12px; font-weight: 700; }
 
 .hammer {
   display: grid;

@@ -12,19 +12,24 @@ pub view Workbench() {
   <section class="workbench" aria-label="Workbench">
     <div class="tools">
       <Repairs left={play.game.repairs_left()} allowance={play.game.allowance()}/>
-      <Tool
-        label="Hint"
-        icon={icons.lightbulb}
-        disabled={play.is_lit}
-        on.click={play.ask_for_hint()}
-      />
+      // A lit house has no hint, so Done can have its place.
+      if play.is_reworking {
+        <button class="primary icon done" on.click={play.stop_reworking()}>"Done"</button>
+      } else {
+        <Tool
+          label="Hint"
+          icon={icons.lightbulb}
+          disabled={play.is_lit}
+          on.click={play.ask_for_hint()}
+        />
+      }
       <Tool label="Undo" icon={icons.undo_2} disabled={not play.can_undo} on.click={play.undo()}/>
       <Tool label="Redo" icon={icons.redo_2} disabled={not play.can_redo} on.click={play.redo()}/>
       <Tool label="Start over" icon={icons.paint_roller} on.click={play.start_over()}/>
     </div>
     <RefundNotice/>
     <p class="advice" class.notice={play.notice is not none} role="status">{play.message}</p>
-    if play.is_lit { <Celebration/> } else { <LetterTray/> }
+    if play.is_lit and not play.is_reworking { <Celebration/> } else { <LetterTray/> }
   </section>
 }
 

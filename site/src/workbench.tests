@@ -1,6 +1,7 @@
 import test_tabs { css, open_tab }
 import ./helpers {
-  message, pick, refund_notice, repair, repairs_left, selected, spell, spell_on_tray, walls,
+  message, open_on_phone, pick, refund_notice, repair, repairs_left, selected, spell, spell_on_tray,
+  walls,
 }
 
 with test_tabs
@@ -149,4 +150,38 @@ test "a hint says when the first word can't work, and offers one that can" {
   expect message(tab) == "Aim for TEAM in the 1960s: change the selected letter to M."
   tab.press("m")
   expect walls(tab) == "BEAT TEAM STEAM STEM STEMS" and tab.is_disabled("Hint")
+}
+
+test "a touch player can change a lit house, and keeps the win" {
+  set_time_limit(120s)
+  tab = open_on_phone(1, 375, height: 600)
+  spell_on_tray(tab, "PLOT")
+  expect tab.is_visible("Next house") and tab.count(css(".tray")) == 0
+  tab.tap(css("#peg-0-0"))
+  tab.tap("S")
+  expect walls(tab) == "SLOT SOT TOS TOSS STOSS" and tab.count(css(".house.lit")) == 0
+  tab.tap("Houses")
+  expect tab.count(css(".plot:first-child .star")) == 1
+}
+
+test "the tray stays over a lit house until Done, a new win or another house" {
+  set_time_limit(120s)
+  tab = open_tab("/")
+  spell(tab, "plot")
+  pick(tab, 0, 0)
+  spell_on_tray(tab, "PL")
+  expect tab.count(css(".house.lit")) == 1 and not tab.is_visible("Next house")
+  tab.click("Done")
+  expect ["Play again", "Share", "Next house"].all(label => tab.is_visible(label))
+
+  pick(tab, 0, 3)
+  spell_on_tray(tab, "XPLOT")
+  expect tab.is_visible("Next house") and not tab.is_visible("Done")
+
+  pick(tab, 4, 0)
+  for target in ["Houses", css(".plot:nth-child(2)"), "Houses", css(".plot:first-child")] {
+    tab.click(target)
+  }
+
+  expect tab.is_visible("Next house")
 }
