@@ -61,6 +61,9 @@ dialog h2 { margin: 0; color: var(--lamplight); font-size: 28px; font-style: ita
     --bars: 284px;
     --u: min(100vw / 580, max(0.5px, (100svh - var(--bars)) / 632));
   }
+
+  /* With no roof to hang over, Share's toast would cover the 1950s. */
+  .toasts { --toasts-inset: -6px 1rem auto auto; }
 }
 
 @media (prefers-reduced-motion: reduce) {
