@@ -72,6 +72,37 @@ test "the hints light the house with the player's word, or say that it needs too
   expect given_up > 10 and kept > 10
 }
 
+test "hints that begin on a familiar way stay with everyday words, and take no more repairs" {
+  number = each(1, 4, 7, 10, 11, 588)
+  puzzle = house_at(number).puzzle()
+  first_words = words.of_size(house_at(number).history.size)
+  var rng = random.new(number), followed = 0
+  for _ in 0..300 {
+    var game = copy puzzle.fresh_game
+    muddle(edit game, first_words, edit rng)
+    way = familiar_way(game, puzzle.routes) else continue
+    for _ in 0..2 * game.allowance() {
+      hint = hint_for(game, puzzle.routes) else break
+      expect hint is :repair(_, word) and words.is_everyday(word)
+      expect hint_for(puzzle.fresh_game.resumed(game.sign.texts()), puzzle.routes) == hint
+      follow(edit game, hint)
+    }
+
+    expect game.sign.is_lit() and game.sign.repair_count() <= way.repair_count()
+    expect game.sign.walls[0] == way.walls[0]
+    followed += 1
+  }
+
+  expect followed > 0
+}
+
+test "a house that's lit with a rare word has no hint, though it has a familiar way" {
+  puzzle = house_at(1).puzzle()
+  game = puzzle.fresh_game.resumed(["GOAL"])
+  expect game.sign.is_lit() and familiar_way(game, puzzle.routes)?.repair_count() == 1
+  expect hint_for(game, puzzle.routes) is none
+}
+
 test "letters that aren't a word aren't said to need repairs" {
   puzzle = house_at(9).puzzle()
   game = puzzle.fresh_game.resumed([each("JAZ_", "JAZQ")])

@@ -42,7 +42,9 @@ pub var is_reworking = false
 // It's shown in place of the usual advice, until the player's next move.
 pub var notice: Text? = none
 
-pub live message = @notice else advice.next_step(@game, @selected, @puzzle.par, @progress.visit(@number).has_star())
+pub live message =
+  @notice else advice.next_step(@game, @selected, @puzzle.par, @progress.visit(@number).has_star())
+
 pub live is_lit = @game.sign.is_lit()
 pub live has_star = earns_star(@game.sign, @puzzle.par)
 pub live can_undo = @steps.can_undo()

@@ -185,3 +185,25 @@ test "the tray stays over a lit house until Done, a new win or another house" {
 
   expect tab.is_visible("Next house")
 }
+
+test "hints take an everyday way, though a rare one is cheaper" {
+  tab = open_tab("/?house=10")
+  spell(tab, "eat")
+  expect walls(tab) == "EAT ETA ETAS SETAS SEAS"
+  for letter in ["A", "T"] {
+    tab.click("Hint")
+    expect message(tab) == "Aim for EAT in the 1960s: change the selected letter to {letter}."
+    tab.click(letter)
+  }
+
+  expect walls(tab) == "EAT EAT EATS SEATS SETS" and repairs_left(tab) == 0
+}
+
+test "a hint takes a rare word when there's no familiar way" {
+  tab = open_tab("/?house=9")
+  spell(tab, "cool")
+  tab.click("Hint")
+  expect message(tab) == "Aim for LOOP in the 1960s: change the selected letter to P."
+  tab.click("P")
+  expect walls(tab) == "COOL LOOP SLOOP SLOP SLOPS"
+}
