@@ -140,7 +140,7 @@ test "every upright phone from 375 by 600 up shows the whole game, dark or lit" 
 
   // The roof comes back at a height of 760.
   for (width, height) in drawn_sizes
-      + [(375, 600), (480, 600), (375, 759), (375, 760), (480, 760)] {
+      + [(375, 600), (480, 600), (600, 620), (375, 759), (375, 760), (480, 760), (600, 760)] {
     tab.resize(width, height)
     expect_whole_game_in_view(tab, width, height)
   }

@@ -10,7 +10,7 @@ nav { display: flex; align-items: center; }
 
 @media (width < 900px) {
   header { display: flex; align-items: center; justify-content: space-between; gap: 4px; padding: 6px 6px 0 12px; }
-  h1 { font-size: min(5.4vw, 32px); }
+  h1 { font-size: min(5.4vw, 32px, 48 * var(--u)); }
   h1 em { display: inline; }
   .tagline, .difficulty, .label { display: none; }
   nav button { width: 32px; padding: 0; }
@@ -18,5 +18,4 @@ nav { display: flex; align-items: center; }
 
 @media (width < 900px) and (520px < height < 760px) {
   header { padding-top: 0; }
-  h1 { font-size: min(5.4vw, 21px); }
 }
