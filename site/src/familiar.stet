@@ -34,6 +34,8 @@ pub fn familiar_way(game: Game, routes: Routes) -> Sign? {
   sign = game.sign
   first_word = sign.walls[0].text()
   choices = sign.walls.map(wall => Vocabulary.everyday.of_size(wall.pegs.size))
+
+  // Every familiar way is among those that the routes bound and that the search tries.
   prove every way: Sign {
     if is_familiar(way, game) {
       way.solves_with(sign.history, :listed)
@@ -43,6 +45,8 @@ pub fn familiar_way(game: Game, routes: Routes) -> Sign? {
     }
   } by {
     prove way.walls[0].shows_listed_word()
+
+    // The claim of `sizes` says that signs with one history have walls of the same sizes.
     sizes = sign.history.sizes()
     prove every room in 0..room_count { way.walls[room].pegs.size == sign.walls[room].pegs.size }
   }
@@ -112,6 +116,9 @@ fn words_after(
     }
 
     left = budget - differences(found, next)
+
+    // A way through `next` keeps this wall's repairs, and spends just what was taken off the
+    // budget.
     prove every way: Sign {
       if builds_on(way, sign, choices)
           and way.walls[room].shows(word)

@@ -205,7 +205,7 @@ test "a letter goes on the selected peg, and the selection and the glow move on 
   expect wraps > 1 and erased_after_wrap > 0 and glows > 0
 }
 
-// The walls and the selected peg settle what the next key does.
+// After Undo or Redo, the walls and the selected peg settle what the next key does.
 fn seen(tab: BrowserTab) -> (Text, Text?) { (walls(tab), helpers.selected(tab)) }
 
 test "after any moves, Undo returns to just before the last one, and Redo to just before Undo" {
