@@ -64,12 +64,21 @@ pub fn explain_refunds(refunded: [Repair]) -> Text {
   "{refunded.size} repairs refunded from the {others}{last}."
 }
 
-pub fn explain_hint(hint: Hint, game: Game) -> Text {
+// Steps are counted from 1.
+pub fn explain_hint(hint: Hint, step: Size, game: Game) -> Text {
   match hint {
-    :give_up(word) => "{game.sign.walls[0].text()} needs more repairs than this house allows. Try starting with {word}."
-    :start_with(word) => "Try starting with {word}."
+    :give_up(word) =>
+      "{game.sign.walls[0].text()} needs more repairs than this house allows. {clue(word, step)}"
+    :start_with(word) => clue(word, step)
     :take_back(spot) =>
       "Press Erase to take back the selected repair in the {decade_of(spot.room).label}."
+    :repair(spot, _) if step == 1 =>
+      "Try repairing the selected letter in the {decade_of(spot.room).label}."
     :repair(spot, word) => "Aim for {word} in the {decade_of(spot.room).label}: change the selected letter to {Char(word[spot.peg])}."
   }
+}
+
+fn clue(word: Str, step: Size) -> Text {
+  if step == word.size { return "Try starting with {word}." }
+  "Try a first word that begins with {word[..step]}."
 }

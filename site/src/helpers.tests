@@ -46,6 +46,12 @@ pub fn lit_rooms(tab: BrowserTab) -> List<Text> { tab.texts(css(".room.lit h2"))
 
 pub fn message(tab: BrowserTab) -> Text { tab.texts(css(".advice")).join("") }
 
+// Presses the bulb, and returns what it says.
+pub fn ask(tab: BrowserTab) -> Text {
+  tab.click("Hint")
+  message(tab)
+}
+
 pub fn refund_notice(tab: BrowserTab) -> Text? { tab.texts(css(".refunds p")).first() }
 
 // It also checks that the hammers agree with the words beside them.

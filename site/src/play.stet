@@ -4,6 +4,7 @@ import storage
 import extra/undo { History }
 import ./accident { Letter }
 import ./advice
+import ./bulb { Bulb, Topic, topic_of }
 import ./cursor { Direction, moved }
 import ./game { Game }
 import ./hint { hint_for }
@@ -19,6 +20,9 @@ const first_peg = Spot { room: 0, peg: 0 }
 // Undo brings back the selection too, so that typing goes on from where it was.
 data Snapshot { game: Game, selected: Spot, last_refunds: List<Repair> }
 
+// It has a topic if it's a hint.
+pub data Notice { text: Text, topic: Topic? = none }
+
 live saved = storage.slot("progress", Progress {}, on.outside_change: follow_other_tab())
 pub live progress = @saved.value
 
@@ -29,6 +33,7 @@ pub live puzzle = @house.puzzle()
 pub var game = saved_game()
 pub var selected = first_peg
 var steps = History<Snapshot>.new()
+var bulb = Bulb()
 
 // What the move that led to this game refunded, for Undo to withdraw and Redo to tell again.
 var last_refunds: List<Repair> = []
@@ -40,10 +45,10 @@ var has_just_wrapped = false
 pub var is_reworking = false
 
 // It's shown in place of the usual advice, until the player's next move.
-pub var notice: Text? = none
+pub var notice: Notice? = none
 
 pub live message =
-  @notice else advice.next_step(@game, @selected, @puzzle.par, @progress.visit(@number).has_star())
+  @notice?.text else advice.next_step(@game, @selected, @puzzle.par, @progress.visit(@number).has_star())
 
 pub live is_lit = @game.sign.is_lit()
 pub live has_star = earns_star(@game.sign, @puzzle.par)
@@ -82,6 +87,7 @@ fn load_game() {
 pub fn open_house(chosen: HouseNumber) {
   if chosen != @number {
     @number = chosen
+    @bulb = Bulb()
     load_game()
   }
 
@@ -136,7 +142,7 @@ pub fn erase() {
 
   peg = @game.sign.peg(@selected)
   if @selected.room > 0 and peg.repair is none {
-    @notice = advice.nothing_to_erase
+    @notice = Notice { text: advice.nothing_to_erase }
     return
   }
 
@@ -146,7 +152,7 @@ pub fn erase() {
 fn put(spot: Spot, letter: Letter?) {
   before = snapshot()
   refunded = @game.put(spot, letter) catch refusal {
-    @notice = advice.explain_refusal(refusal)
+    @notice = Notice { text: advice.explain_refusal(refusal) }
     return
   }
 
@@ -156,8 +162,10 @@ fn put(spot: Spot, letter: Letter?) {
 
 pub fn ask_for_hint() {
   hint = hint_for(@game, @puzzle.routes) else return
+  topic = topic_of(hint, @game.sign)
+  @bulb.press(topic, @notice is some(shown) and shown.topic == topic)
   select(hint.spot())
-  @notice = advice.explain_hint(hint, @game)
+  @notice = Notice { text: advice.explain_hint(hint, @bulb.step(topic), @game), topic }
 }
 
 pub fn start_over() {

@@ -140,13 +140,13 @@ test "a hint keeps the player's own word, and selects the repair that's wasted" 
 
 test "a hint says when the first word can't work, and offers one that can" {
   tab = open_tab("/?house=9")
-  tab.click("Hint")
+  for _ in 0..4 { tab.click("Hint") }
   expect message(tab) == "Try starting with BEAT."
   spell(tab, "jazz")
   tab.click("Hint")
   expect message(tab) == "JAZZ needs more repairs than this house allows. Try starting with BEAT."
   spell(tab, "beat")
-  tab.press("?")
+  for _ in 0..2 { tab.press("?") }
   expect message(tab) == "Aim for TEAM in the 1960s: change the selected letter to M."
   tab.press("m")
   expect walls(tab) == "BEAT TEAM STEAM STEM STEMS" and tab.is_disabled("Hint")
@@ -191,7 +191,7 @@ test "hints take an everyday way, though a rare one is cheaper" {
   spell(tab, "eat")
   expect walls(tab) == "EAT ETA ETAS SETAS SEAS"
   for letter in ["A", "T"] {
-    tab.click("Hint")
+    for _ in 0..2 { tab.click("Hint") }
     expect message(tab) == "Aim for EAT in the 1960s: change the selected letter to {letter}."
     tab.click(letter)
   }
@@ -202,7 +202,7 @@ test "hints take an everyday way, though a rare one is cheaper" {
 test "a hint takes a rare word when there's no familiar way" {
   tab = open_tab("/?house=9")
   spell(tab, "cool")
-  tab.click("Hint")
+  for _ in 0..2 { tab.click("Hint") }
   expect message(tab) == "Aim for LOOP in the 1960s: change the selected letter to P."
   tab.click("P")
   expect walls(tab) == "COOL LOOP SLOOP SLOP SLOPS"
