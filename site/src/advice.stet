@@ -44,6 +44,10 @@ pub fn count_repairs(count: Int) -> Text {
   if count == 0 { "no repairs" } else { count.with_noun("repair", "repairs") }
 }
 
+pub fn count_hints(count: Size) -> Text {
+  if count == 0 { "no hints" } else { count.with_noun("hint", "hints") }
+}
+
 pub table explain_refusal(refusal: Refusal) -> Str {
   :bare_peg        => "There's no letter here to repair yet. Spell a word in the 1950s first."
   :no_repairs_left => "You have no repairs left. To take one back, select it and press Erase."

@@ -36,7 +36,7 @@ pub fn Bulb.new() -> Bulb {
 pub fn Bulb.step(self, topic: Topic) -> Size { @reached.get(topic) else 0 }
 
 // Asks for the hint that's due, and returns whether that reached a new step.
-pub fn Bulb.press(edit self, topic: Topic, is_showing: Bool) -> ignorable Bool {
+pub fn Bulb.press(edit self, topic: Topic, is_showing: Bool) -> Bool {
   spec before = (old self).step(topic)
   spec last = match topic {
     :clue(word) => word.size

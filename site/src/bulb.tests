@@ -1,14 +1,16 @@
 import test_tabs { css, open_tab }
-import ./helpers { ask, message, pick, repair, selected, spell }
+import ./helpers { ask, hint_count, message, pick, repair, selected, spell }
 import ./street { house_at }
 
 test "a clue gives a letter at a time, and then repeats its word" with test_tabs {
   tab = open_tab("/?house=9")
+  expect hint_count(tab) is none
   for start in ["B", "BE", "BEA"] {
     expect ask(tab) == "Try a first word that begins with {start}."
   }
 
   for _ in 0..2 { expect ask(tab) == "Try starting with BEAT." }
+  expect hint_count(tab) == "4 hints"
 }
 
 test "a clue goes on from where it was, whatever the walls, until a reload" with test_tabs {
@@ -17,9 +19,13 @@ test "a clue goes on from where it was, whatever the walls, until a reload" with
   for _ in 0..2 { tab.click("Hint") }
   spell(tab, "jazz")
   expect ask(tab) == "{too_dear} Try a first word that begins with BE."
+  expect hint_count(tab) == "2 hints"
   expect ask(tab) == "{too_dear} Try a first word that begins with BEA."
+  expect hint_count(tab) == "3 hints"
   tab.reload()
+  expect hint_count(tab) == "3 hints"
   expect ask(tab) == "{too_dear} Try a first word that begins with B."
+  expect hint_count(tab) == "4 hints"
 }
 
 test "a hint about a repair gives its peg, and then its letter" with test_tabs {
@@ -34,14 +40,25 @@ test "a hint about a repair gives its peg, and then its letter" with test_tabs {
   expect ask(tab) == which_letter
   pick(tab, 4, 0)
   expect ask(tab) == which_letter and selected(tab) == "1960s, letter 2: T"
+  expect hint_count(tab) == "2 hints"
   spell(tab, "a")
   expect ask(tab) == which_peg and selected(tab) == "1960s, letter 3: A"
   tab.click("Undo")
   expect ask(tab) == which_letter
-  for target in ["Redo", "Start over", "Houses", css(".plot:first-child")] { tab.click(target) }
+  for label in ["Redo", "Start over", "Houses"] {
+    expect hint_count(tab) == "3 hints"
+    tab.click(label)
+  }
+
+  expect tab.texts(css(".plot .hints")) == ["3 hints"]
+  tab.click(css(".plot:first-child"))
+  expect hint_count(tab) is none
   for target in ["Houses", css(".plot:nth-child(10)")] { tab.click(target) }
+  expect hint_count(tab) == "3 hints"
+
+  // The visit to another house has made the bulb forget.
   spell(tab, "eat")
-  expect ask(tab) == which_peg
+  expect ask(tab) == which_peg and hint_count(tab) == "4 hints"
 }
 
 test "a hint that another notice has replaced comes back at the same step" with test_tabs {
@@ -60,6 +77,34 @@ test "the bulb remembers through another tab's moves, and a look at Houses" with
   expect ask(tab) == "Try a first word that begins with BE."
   for target in ["Houses", css(".plot[aria-current]")] { tab.click(target) }
   expect ask(tab) == "Try a first word that begins with BEA."
+}
+
+test "hints from two tabs add up" with test_tabs {
+  tabs = [open_tab("/?house=9"), open_tab("/?house=9")]
+  for tab in tabs { tab.click("Hint") }
+  for tab in tabs { expect hint_count(tab) == "2 hints" }
+}
+
+test "a tab that hasn't yet heard of another's hints doesn't undo them" with test_tabs {
+  tab = open_tab("/?house=9")
+  tab.store(:local, "progress", `{"visits":[[9,{"hints":5}]]}`, is_heard: false)
+  (key, count) = each(("?", "6 hints"), ("x", "5 hints"))
+  tab.press(key)
+  tab.reload()
+  expect hint_count(tab) == count
+}
+
+test "hints are counted when nothing can be saved" with test_tabs {
+  tab = open_tab("/?house=9")
+  tab.set_storage_full(true)
+  for key in ["?", "?", "x"] { tab.press(key) }
+  expect hint_count(tab) == "2 hints"
+}
+
+test "a far house is on the lane once it has a hint" with test_tabs {
+  tab = open_tab("/?house=500")
+  for label in ["Hint", "Houses"] { tab.click(label) }
+  expect tab.texts(css(".plot:nth-child(13) .hints")) == ["1 hint"]
 }
 
 test "hints about a repair are the same just when the repair and the walls are" {

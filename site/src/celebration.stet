@@ -27,7 +27,8 @@ action share() {
 
   link = "{window.location.origin}{window.location.pathname}?house={play.number}"
   repairs = advice.count_repairs(play.game.sign.repair_count())
-  if await Clipboard.write("I lit {play.house.name} with {repairs}. Can you? {link}") {
+  hints = advice.count_hints(play.visit.hints)
+  if await Clipboard.write("I lit {play.house.name} with {repairs} and {hints}. Can you? {link}") {
     toasts.show("Copied a link to this house.", kind: :success)
   } else {
     toasts.show("This browser wouldn't copy the link, which is {link}", kind: :error)

@@ -52,6 +52,8 @@ pub fn ask(tab: BrowserTab) -> Text {
   message(tab)
 }
 
+pub fn hint_count(tab: BrowserTab) -> Text? { tab.texts(css(".bulb .hints")).first() }
+
 pub fn refund_notice(tab: BrowserTab) -> Text? { tab.texts(css(".refunds p")).first() }
 
 // It also checks that the hammers agree with the words beside them.

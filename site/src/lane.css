@@ -17,6 +17,7 @@
 .plot:hover, .plot[aria-current] { background: #ffffff12; }
 .plot strong { font-family: var(--font-heading); font-size: 16px; font-weight: 400; line-height: 1.2; }
 .plot small { color: var(--faint); font-size: 11px; line-height: 1.3; text-wrap: balance; }
+.hints { color: var(--faint); font-size: 12px; }
 .plot svg { width: 80px; height: 72px; }
 
 text { fill: #fff3dc; font-size: 12px; font-weight: 700; text-anchor: middle; }

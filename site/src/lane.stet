@@ -2,8 +2,9 @@
 import icons { Icon }
 import locale
 import time
+import ./advice
 import ./play
-import ./progress { Win }
+import ./progress { Visit }
 import ./street { HouseNumber, house_at, house_of_the_day, last_number, numbered_house }
 import ./controls { TitledDialog }
 
@@ -27,7 +28,7 @@ pub view Lane(on.close) {
     </div>
     <div class="plots">
       for number in play.progress.known_houses() {
-        <Plot number={number} best={play.progress.visit(number).best} on.choose={go_to(number)}/>
+        <Plot number={number} visit={play.progress.visit(number)} on.choose={go_to(number)}/>
       }
     </div>
   </TitledDialog>
@@ -37,12 +38,12 @@ fn today() -> time.Date {
   locale.local_date(Clock.now()) else panic("the clock has no date")
 }
 
-view Plot(number: HouseNumber, best: Win?, on.choose) {
+view Plot(number: HouseNumber, visit: Visit, on.choose) {
   live house = house_at(number)
 
   <button
     class="plain plot"
-    class.lit={best is not none}
+    class.lit={visit.best is not none}
     aria-current={if number == play.number { "true" }}
     on.click={on.choose()}
   >
@@ -58,12 +59,15 @@ view Plot(number: HouseNumber, best: Win?, on.choose) {
     </svg>
     <strong>
       {@house.name}
-      if best is some(win) and win.has_star {
+      if visit.has_star() {
         <span class="star" role="img" aria-label="with a star">" ★"</span>
       }
     </strong>
     <small>
-      if best is some(win) { {win.words.join(" ")} } else { {@house.difficulty.label} }
+      if visit.best is some(win) { {win.words.join(" ")} } else { {@house.difficulty.label} }
     </small>
+    if visit.hints > 0 {
+      <span class="hints">{advice.count_hints(visit.hints)}</span>
+    }
   </button>
 }

@@ -102,6 +102,6 @@ test "sharing copies a link to the house, without its words" {
   light_with_one_repair(tab)
   tab.click("Share")
   copied = tab.copied() else ""
-  expect copied.starts_with("I lit Rose Cottage with 1 repair. Can you? http")
+  expect copied.starts_with("I lit Rose Cottage with 1 repair and no hints. Can you? http")
   expect copied.ends_with("/?house=1") and not copied.contains("POET")
 }

@@ -29,6 +29,7 @@ pub live progress = @saved.value
 pub var number: HouseNumber = number_in_address() else @progress.last_house
 pub live house = house_at(@number)
 pub live puzzle = @house.puzzle()
+pub live visit = @progress.visit(@number)
 
 pub var game = saved_game()
 pub var selected = first_peg
@@ -48,7 +49,7 @@ pub var is_reworking = false
 pub var notice: Notice? = none
 
 pub live message =
-  @notice?.text else advice.next_step(@game, @selected, @puzzle.par, @progress.visit(@number).has_star())
+  @notice?.text else advice.next_step(@game, @selected, @puzzle.par, @visit.has_star())
 
 pub live is_lit = @game.sign.is_lit()
 pub live has_star = earns_star(@game.sign, @puzzle.par)
@@ -62,19 +63,19 @@ tested claim if @is_reworking { @is_lit }
 
 // A win or a star that the page shows is on the lane too, however it came about.
 tested claim if @is_lit {
-  @progress.visit(@number).best is some(best) and best.repairs <= @game.sign.repair_count()
+  @visit.best is some(best) and best.repairs <= @game.sign.repair_count()
 }
 
-tested claim if @has_star { @progress.visit(@number).has_star() }
+tested claim if @has_star { @visit.has_star() }
 
 // A lit house offers its star just when the lane doesn't have it.
 tested claim if @is_lit and @notice is none {
-  @message.contains("For a star") != @progress.visit(@number).has_star()
+  @message.contains("For a star") != @visit.has_star()
 }
 
 fn number_in_address() -> HouseNumber? { HouseNumber.of(try router.query("house")?.to_int()) }
 
-fn saved_game() -> Game { @puzzle.fresh_game.resumed(@progress.visit(@number).walls) }
+fn saved_game() -> Game { @puzzle.fresh_game.resumed(@visit.walls) }
 
 fn load_game() {
   @game = saved_game()
@@ -163,9 +164,16 @@ fn put(spot: Spot, letter: Letter?) {
 pub fn ask_for_hint() {
   hint = hint_for(@game, @puzzle.routes) else return
   topic = topic_of(hint, @game.sign)
-  @bulb.press(topic, @notice is some(shown) and shown.topic == topic)
+  is_showing = @notice is some(shown) and shown.topic == topic
+  if @bulb.press(topic, is_showing) { count_hint() }
   select(hint.spot())
   @notice = Notice { text: advice.explain_hint(hint, @bulb.step(topic), @game), topic }
+}
+
+// It's added to the newest saved count, which another tab may have raised or stopped.
+fn count_hint() {
+  played = @number
+  @saved.change(it => it.count_hint(played))
 }
 
 pub fn start_over() {
@@ -219,7 +227,7 @@ fn after_change() {
 
 // A new word list can light saved walls, or earn them a star, before any move is made.
 task save_win_on_opening {
-  run while @progress.visit(@number).lacks_win(@game.sign, @puzzle.par)
+  run while @visit.lacks_win(@game.sign, @puzzle.par)
 
   save()
 }

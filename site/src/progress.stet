@@ -7,7 +7,7 @@ pub data Win { words: List<Text>, repairs: Int, has_star: Bool }
 pub Win is Json
 
 // The repairs aren't saved, since the text of the five walls determines them.
-pub data Visit { walls: List<Text> = [], best: Win? = none }
+pub data Visit { walls: List<Text> = [], best: Win? = none, hints: Size = 0 }
 pub Visit is Json
 
 pub fn Visit.has_star(self) -> Bool { @best is some(win) and win.has_star }
@@ -59,8 +59,9 @@ pub fn Progress.record(edit self, number: HouseNumber, sign: Sign, par: Int) {
     @visit(number).best is none
   }
 
-  // It saves this house's walls, and touches no other house.
+  // It saves this house's walls, leaves its count of hints, and touches no other house.
   claim sign.reads(@visit(number).walls)
+  claim @visit(number).hints == before.hints
   claim every other: Int {
     other == number or @visits.get(other) == (old @visits).get(other)
   }
@@ -76,4 +77,18 @@ pub fn Progress.record(edit self, number: HouseNumber, sign: Sign, par: Int) {
   } else {
     visit.best = Win { words: sign.texts(), repairs, has_star }
   }
+}
+
+pub fn Progress.count_hint(edit self, number: HouseNumber) {
+  spec before = (old self).visit(number)
+  claim @visit(number).hints == if before.has_star() { before.hints } else { before.hints + 1 }
+
+  // Nothing else changes, in this house or any other.
+  claim @visit(number).walls == before.walls and @visit(number).best == before.best
+  claim @last_house == old @last_house and every other: Int {
+    other == number or @visits.get(other) == (old @visits).get(other)
+  }
+
+  edit visit = @visits.get_or_insert(number, Visit {})
+  if not visit.has_star() { visit.hints += 1 }
 }

@@ -31,3 +31,12 @@ test "the lane has the first houses, and then each real one that's been played" 
   visits = Map.of([500, 3, 0, -1, 100_000, 13, 12], number => (number, Visit {}))
   expect Progress { visits }.known_houses() == [1, 2, 3, 4, 5, 6, 7, 8, 9, 10, 11, 12, 500, 13]
 }
+
+test "hints are counted through a win, and until the star" {
+  var progress = Progress {}
+  for (last, count) in [("RAX", 1), ("BIT", 2), ("BAT", 2), ("RAX", 2)] {
+    progress.record(1, ending_in(last), 1)
+    progress.count_hint(1)
+    expect progress.visit(1).hints == count and progress.visit(2).hints == 0
+  }
+}

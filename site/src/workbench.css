@@ -19,6 +19,19 @@ p { margin: 0; }
 .count { margin-left: 4px; font-size: 13px; font-weight: 600; line-height: 1.1; }
 .done { font-size: 12px; font-weight: 700; }
 
+/* The count fits under the bulb's icon, so that nothing moves when it appears. */
+.bulb { position: relative; display: grid; justify-items: center; min-width: 44px; }
+
+.hints {
+  position: absolute;
+  top: calc(50% + 9px);
+  color: var(--lamplight);
+  font-size: 11px;
+  line-height: 1;
+  white-space: nowrap;
+  pointer-events: none;
+}
+
 .hammer {
   display: grid;
   flex: none;

@@ -1,6 +1,7 @@
 // The repairs that are left, a word of advice, and a tray of letters.
 import icons { Icon }
 import ./accident { Letter }
+import ./advice
 import ./celebration { Celebration }
 import ./play
 import ./controls { Tool }
@@ -16,12 +17,7 @@ pub view Workbench() {
       if play.is_reworking {
         <button class="primary icon done" on.click={play.stop_reworking()}>"Done"</button>
       } else {
-        <Tool
-          label="Hint"
-          icon={icons.lightbulb}
-          disabled={play.is_lit}
-          on.click={play.ask_for_hint()}
-        />
+        <HintButton/>
       }
       <Tool label="Undo" icon={icons.undo_2} disabled={not play.can_undo} on.click={play.undo()}/>
       <Tool label="Redo" icon={icons.redo_2} disabled={not play.can_redo} on.click={play.redo()}/>
@@ -31,6 +27,18 @@ pub view Workbench() {
     <p class="advice" class.notice={play.notice is not none} role="status">{play.message}</p>
     if play.is_lit and not play.is_reworking { <Celebration/> } else { <LetterTray/> }
   </section>
+}
+
+view HintButton() {
+  <div class="bulb">
+    <Tool
+      label="Hint"
+      icon={icons.lightbulb}
+      disabled={play.is_lit}
+      on.click={play.ask_for_hint()}
+    />
+    if play.visit.hints > 0 { <span class="hints">{advice.count_hints(play.visit.hints)}</span> }
+  </div>
 }
 
 view Repairs(left: Int, allowance: Int) {
