@@ -7,6 +7,7 @@
   --font-heading: "Iowan Old Style", "Palatino Linotype", Palatino, Georgia, serif;
   --radius: 10px;
   --lamplight: #ffd678;
+  --silver: #d5dcea;
   --ink: #3a2410;
   --faint: #b9b8dc;
   --panel: #171a3c;

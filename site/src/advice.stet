@@ -56,6 +56,8 @@ pub table explain_refusal(refusal: Refusal) -> Str {
 pub const nothing_to_erase =
   "This letter has no repair to take back. To respell the word, select the 1950s."
 
+pub const hint_costs_gold = "Taking one costs this house's gold star."
+
 pub fn explain_refunds(refunded: [Repair]) -> Text {
   decades = Decade.all.filter(decade => refunded.any(it => decade_of(it.spot.room) == decade))
   labels = decades.map(decade => Text(decade.label))

@@ -1,5 +1,5 @@
 import test_tabs { css, open_tab }
-import ./helpers { ask, hint_count, message, pick, repair, selected, spell }
+import ./helpers { ask, hint_count, lane_awards, message, pick, repair, selected, spell }
 import ./street { house_at }
 
 test "a clue gives a letter at a time, and then repeats its word" with test_tabs {
@@ -79,10 +79,13 @@ test "the bulb remembers through another tab's moves, and a look at Houses" with
   expect ask(tab) == "Try a first word that begins with BEA."
 }
 
-test "hints from two tabs add up" with test_tabs {
+test "hints from two tabs add up, and make the star silver in both" with test_tabs {
+  set_time_limit(120s)
   tabs = [open_tab("/?house=9"), open_tab("/?house=9")]
   for tab in tabs { tab.click("Hint") }
   for tab in tabs { expect hint_count(tab) == "2 hints" }
+  spell(tabs[each(0, 1)], "meat")
+  for tab in tabs { expect lane_awards(tab) == ["★ Silver star", "2 hints"] }
 }
 
 test "a tab that hasn't yet heard of another's hints doesn't undo them" with test_tabs {

@@ -3,13 +3,15 @@ import browser
 import icons { Icon }
 import widgets/toasts
 import ./advice
+import ./controls { StarLabel }
 import ./play
 
 pub view Celebration() {
   <div class="celebration">
-    <h2>
+    <h2 class.silver={play.has_star and play.visit.star() is some(:silver)}>
       if play.has_star { "★ A perfect house! ★" } else { "Every light is on!" }
     </h2>
+    if play.visit.star() is some(star) { <StarLabel star={star}/> }
     <p class="chain">{play.game.sign.texts().join(" › ")}</p>
     <div class="buttons">
       <button on.click={play.start_over()}>"Play again"</button>

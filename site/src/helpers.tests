@@ -54,6 +54,23 @@ pub fn ask(tab: BrowserTab) -> Text {
 
 pub fn hint_count(tab: BrowserTab) -> Text? { tab.texts(css(".bulb .hints")).first() }
 
+// Opens Houses, and reads each star and each count of hints.
+pub fn lane_awards(tab: BrowserTab) -> List<Text> {
+  tab.click("Houses")
+  awards = tab.texts(css(".plot .star, .plot .hints"))
+  tab.click("Close")
+  awards
+}
+
+pub fn celebrated_star(tab: BrowserTab) -> Text? {
+  tab.texts(css(".celebration .star-label")).first()
+}
+
+pub fn shared_text(tab: BrowserTab) -> Text {
+  tab.click("Share")
+  tab.copied() else panic("Share copies a text")
+}
+
 pub fn refund_notice(tab: BrowserTab) -> Text? { tab.texts(css(".refunds p")).first() }
 
 // It also checks that the hammers agree with the words beside them.

@@ -28,4 +28,4 @@ text { fill: #fff3dc; font-size: 12px; font-weight: 700; text-anchor: middle; }
 .lit .walls { fill: #7c4638; }
 .lit .tiles { fill: #b5564a; }
 .lit .windows { fill: var(--lamplight); filter: drop-shadow(0 0 4px var(--lamplight)); }
-.lit small, .star { color: var(--lamplight); }
+.lit small { color: var(--lamplight); }

@@ -6,7 +6,7 @@ import ./advice
 import ./play
 import ./progress { Visit }
 import ./street { HouseNumber, house_at, house_of_the_day, last_number, numbered_house }
-import ./controls { TitledDialog }
+import ./controls { StarLabel, TitledDialog }
 
 pub view Lane(on.close) {
   fn go_to(number: HouseNumber) {
@@ -57,12 +57,10 @@ view Plot(number: HouseNumber, visit: Visit, on.choose) {
       <path d="M34 72V60A6 6 0 0 1 46 60V72Z" fill="#0008"/>
       <text x="40" y="28">"{number}"</text>
     </svg>
-    <strong>
-      {@house.name}
-      if visit.has_star() {
-        <span class="star" role="img" aria-label="with a star">" ★"</span>
-      }
-    </strong>
+    <strong>{@house.name}</strong>
+    if visit.star() is some(star) {
+      <span class="star"><StarLabel star={star}/></span>
+    }
     <small>
       if visit.best is some(win) { {win.words.join(" ")} } else { {@house.difficulty.label} }
     </small>

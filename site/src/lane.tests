@@ -1,5 +1,8 @@
 import test_tabs { BrowserTab, css, open_tab, wait }
-import ./helpers { message, open_on_phone, repair, selected, spell, walls }
+import ./helpers {
+  ask, celebrated_star, hint_count, lane_awards, message, open_on_phone, repair, selected,
+  shared_text, spell, walls,
+}
 
 with test_tabs
 
@@ -27,6 +30,59 @@ test "a star that was earned earlier isn't offered again" {
   spell(tab, "poet")
   repair(tab, 1, 1, "o")
   expect message(tab) == "You lit the house with 1 repair. You already have this house's star."
+}
+
+test "a star that's earned with no hints is gold, and stays so" {
+  set_time_limit(120s)
+  tab = open_tab("/")
+  spell(tab, "plot")
+  expect celebrated_star(tab) == "★ Gold star"
+  expect shared_text(tab).starts_with("I lit Rose Cottage with no repairs and no hints.")
+  tab.click("Play again")
+  expect ask(tab) == "Try a first word that begins with A." and hint_count(tab) is none
+  tab.reload()
+  expect lane_awards(tab) == ["★ Gold star"]
+}
+
+test "a star that's earned after a hint is silver, and a screen reader is told" {
+  set_time_limit(120s)
+  tab = open_tab("/")
+  tab.click("Hint")
+  spell(tab, "plot")
+  expect celebrated_star(tab) == "★ Silver star"
+  expect shared_text(tab).starts_with("I lit Rose Cottage with no repairs and 1 hint. Can you? ")
+  for label in ["Play again", "Hint", "Hint", "Houses"] { tab.click(label) }
+  name = tab.name_of(css(".plot:first-child"))
+  expect name.contains("Silver star") and name.ends_with("1 hint")
+}
+
+test "a star that was saved before hints were counted is gold" {
+  tab = open_tab("/")
+  best = `{"words":["PLOT","POT","TOP","TOPS","STOPS"],"repairs":0,"has_star":true}`
+  tab.store(:local, "progress", `{"last_house":1,"visits":[[1,{"walls":[],"best":` + best + `}]]}`)
+  tab.reload()
+  expect lane_awards(tab) == ["★ Gold star"]
+}
+
+test "a hint in a tab that hasn't yet heard of a gold star leaves it gold" {
+  tab = open_tab("/")
+  best = `{"words":["PLOT","POT","TOP","TOPS","STOPS"],"repairs":0,"has_star":true}`
+  tab.store(:local, "progress", `{"visits":[[1,{"best":` + best + `}]]}`, is_heard: false)
+  tab.click("Hint")
+  tab.reload()
+  expect lane_awards(tab) == ["★ Gold star"]
+}
+
+test "the bulb warns just while a hint would cost the gold" {
+  set_time_limit(120s)
+  tab = open_tab("/")
+  tab.hover("Hint")
+  wait(1s)
+  expect tab.is_visible("Hint. Taking one costs this house's gold star.")
+  expect tab.attribute("Hint", "aria-description") == "Taking one costs this house's gold star."
+  spell(tab, each("?", "plotx"))
+  expect tab.attribute("Hint", "data-tip") == "Hint"
+  expect tab.attribute("Hint", "aria-description") is none
 }
 
 test "a better win replaces the best, and a worse one doesn't" {

@@ -12,6 +12,22 @@ pub Visit is Json
 
 pub fn Visit.has_star(self) -> Bool { @best is some(win) and win.has_star }
 
+pub table Star | label: Str {
+  gold         | "Gold star"
+  silver       | "Silver star"
+}
+
+// The color isn't saved, since the count of hints stops when the star is earned.
+pub fn Visit.star(self) -> Star? {
+  claim (result is none) == not @has_star()
+  claim (result is some(:gold)) == (@has_star() and @hints == 0)
+
+  if not @has_star() { return none }
+  if @hints == 0 { :gold } else { :silver }
+}
+
+pub fn Visit.can_still_earn_gold(self) -> Bool { not @has_star() and @hints == 0 }
+
 // Whether the sign is a better win than this visit has, or earns a star that it hasn't.
 pub fn Visit.lacks_win(self, sign: Sign, par: Int) -> Bool {
   if not sign.is_lit() { return false }
@@ -31,9 +47,19 @@ pub fn Progress.known_houses(self) -> List<HouseNumber> {
   (first + others).filter_map(number => HouseNumber.of(number))
 }
 
+// No house's count is lower, and no star is lost or has changed color.
+spec fn keeps_counts_and_stars(before: Progress, after: Progress) -> Bool {
+  every house: HouseNumber {
+    (was, now) = (before.visit(house), after.visit(house))
+    now.hints >= was.hints and (was.star() is none or now.star() == was.star())
+  }
+}
+
 pub fn earns_star(sign: Sign, par: Int) -> Bool { sign.is_lit() and sign.repair_count() <= par }
 
 pub fn Progress.record(edit self, number: HouseNumber, sign: Sign, par: Int) {
+  claim keeps_counts_and_stars(old self, self)
+
   // Playing on never loses a win or makes it worse, in this house or any other.
   claim every house, earlier in old @visits {
     if earlier.best is some(won) {
@@ -80,6 +106,8 @@ pub fn Progress.record(edit self, number: HouseNumber, sign: Sign, par: Int) {
 }
 
 pub fn Progress.count_hint(edit self, number: HouseNumber) {
+  claim keeps_counts_and_stars(old self, self)
+
   spec before = (old self).visit(number)
   claim @visit(number).hints == if before.has_star() { before.hints } else { before.hints + 1 }
 

@@ -34,6 +34,7 @@ view HintButton() {
     <Tool
       label="Hint"
       icon={icons.lightbulb}
+      warning={if play.visit.can_still_earn_gold() { advice.hint_costs_gold } else { none }}
       disabled={play.is_lit}
       on.click={play.ask_for_hint()}
     />
