@@ -17,7 +17,6 @@ p { margin: 0; }
 .tools { display: flex; align-items: center; }
 .repairs { display: flex; flex: 1; align-items: center; gap: 3px; }
 .count { margin-left: 4px; font-size: 13px; font-weight: 600; line-height: 1.1; }
-.done { font-size: 12px; font-weight: 700; }
 
 /* The count fits under the bulb's icon, so that nothing moves when it appears. */
 .bulb { position: relative; display: grid; justify-items: center; min-width: 44px; }
@@ -74,7 +73,9 @@ p { margin: 0; }
 .key:hover { filter: brightness(1.15); }
 .key:active { translate: 0 2px; box-shadow: none; }
 .helpful { background: var(--lamplight); box-shadow: 0 3px #a9772c, 0 0 12px #ffd67866; color: var(--ink); }
-.erase { width: calc(20% - 3.2px); font-size: 14px; }
+.erase, .done { width: calc(15% - 3.4px); font-size: 14px; }
+.done { display: grid; }
+.done button { min-width: 0; min-height: 0; height: auto; padding: 0; border-radius: 6px; font-weight: 700; }
 
 @media (width < 900px) {
   .workbench { --tray-height: 128px; --refunds-height: 16px; gap: 4px; padding: 4px 8px 12px; border-radius: 16px 16px 0 0; }

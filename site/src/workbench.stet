@@ -13,12 +13,7 @@ pub view Workbench() {
   <section class="workbench" aria-label="Workbench">
     <div class="tools">
       <Repairs left={play.game.repairs_left()} allowance={play.game.allowance()}/>
-      // A lit house has no hint, so Done can have its place.
-      if play.is_reworking {
-        <button class="primary icon done" on.click={play.stop_reworking()}>"Done"</button>
-      } else {
-        <HintButton/>
-      }
+      <HintButton/>
       <Tool label="Undo" icon={icons.undo_2} disabled={not play.can_undo} on.click={play.undo()}/>
       <Tool label="Redo" icon={icons.redo_2} disabled={not play.can_redo} on.click={play.redo()}/>
       <Tool label="Start over" icon={icons.paint_roller} on.click={play.start_over()}/>
@@ -38,7 +33,9 @@ view HintButton() {
       disabled={play.is_lit}
       on.click={play.ask_for_hint()}
     />
-    if play.visit.hints > 0 { <span class="hints">{advice.count_hints(play.visit.hints)}</span> }
+    if play.visit.hints > 0 {
+      <span class="hints">{advice.count_hints(play.visit.hints)}</span>
+    }
   </div>
 }
 
@@ -57,6 +54,14 @@ view LetterTray() {
   <div class="tray" role="group" aria-label="Letters">
     for row in key_rows {
       <div class="keys">
+        if row == key_rows.last() {
+          // Its place is kept, so that the keys don't move as the house lights up or goes dark.
+          <div class="done">
+            if play.is_reworking {
+              <button class="primary" on.click={play.stop_reworking()}>"Done"</button>
+            }
+          </div>
+        }
         for byte in row.bytes key byte {
           <Key letter={byte} is_helpful={@helpful.has(byte)}/>
         }

@@ -186,6 +186,19 @@ test "the tray stays over a lit house until Done, a new win or another house" {
   expect tab.is_visible("Next house")
 }
 
+test "Done has a place of its own, and shifts no other button" {
+  set_time_limit(120s)
+  tab = open_on_phone(1, each(320, 375), height: 600)
+  others = css(".tools button, .key")
+  places = tab.bounding_boxes(others)
+  spell(tab, "plot")
+  pick(tab, 0, 0)
+  done = tab.bounding_box("Done")
+  expect tab.is_visible("Hint") and tab.bounding_boxes(others) == places
+  expect done.width >= 32.0 and done.height >= 32.0 and not places.any(it => it.overlaps(done))
+  expect not tab.overflows_horizontally(css(".done button, .erase"))
+}
+
 test "hints take an everyday way, though a rare one is cheaper" {
   tab = open_tab("/?house=10")
   spell(tab, "eat")
