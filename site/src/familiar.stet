@@ -1,19 +1,18 @@
 // Finds a way to light the house that keeps all the player's work, and adds only everyday words.
 import ./accident { letters_of, spelling, spells }
-import ./game { Game }
 import ./sign { Repair, Room, Sign, Spot, follows, room_count }
 import ./solver { Routes }
 import ./wall { Wall }
 import ./words { Vocabulary }
 
-// The way lights the house within the allowance, keeps the player's first word and every repair
-// that they've made, and has everyday words in all four later rooms.
-pub spec fn is_familiar(way: Sign, game: Game) -> Bool {
-  way.solves(game.sign.history)
-    and way.repair_count() <= game.allowance()
-    and way.walls[0] == game.sign.walls[0]
+// The way lights the house within the limit on repairs, keeps the player's first word and every
+// repair that they've made, and has everyday words in all four later rooms.
+pub spec fn is_familiar(way: Sign, sign: Sign, limit: Int) -> Bool {
+  way.solves(sign.history)
+    and way.repair_count() <= limit
+    and way.walls[0] == sign.walls[0]
     and (every repair: Repair {
-      if game.sign.has_repair(repair) { way.has_repair(repair) }
+      if sign.has_repair(repair) { way.has_repair(repair) }
     })
     and every room in 1..room_count {
       any word: Text { words.is_everyday(word) and way.walls[room].shows(word) }
@@ -22,22 +21,21 @@ pub spec fn is_familiar(way: Sign, game: Game) -> Bool {
 
 // Of those with the fewest repairs, it's the first in the word list's order. That order doesn't
 // depend on the walls, so hints never go back and forth between two ways.
-pub fn familiar_way(game: Game, routes: Routes) -> Sign? {
-  require routes.history == game.sign.history and routes.vocabulary == :listed
-  claim if result is some(found) { is_familiar(found, game) }
+pub fn familiar_way(sign: Sign, limit: Int, routes: Routes) -> Sign? {
+  require routes.history == sign.history and routes.vocabulary == :listed
+  claim if result is some(found) { is_familiar(found, sign, limit) }
   claim every way: Sign {
-    if is_familiar(way, game) {
+    if is_familiar(way, sign, limit) {
       result is some(found) and found.repair_count() <= way.repair_count()
     }
   }
 
-  sign = game.sign
   first_word = sign.walls[0].text()
   choices = sign.walls.map(wall => Vocabulary.everyday.of_size(wall.pegs.size))
 
   // Every familiar way is among those that the routes bound and that the search tries.
   prove every way: Sign {
-    if is_familiar(way, game) {
+    if is_familiar(way, sign, limit) {
       way.solves_with(sign.history, :listed)
         and way.walls[0].shows(first_word)
         and way.repairs_after(0) == way.repair_count()
@@ -52,9 +50,9 @@ pub fn familiar_way(game: Game, routes: Routes) -> Sign? {
   }
 
   cheapest = try routes.from(0, first_word)
-  for budget in cheapest.cost.repairs..=game.allowance() {
+  for budget in cheapest.cost.repairs..=limit {
     invariant every way: Sign {
-      if is_familiar(way, game) { way.repair_count() >= budget }
+      if is_familiar(way, sign, limit) { way.repair_count() >= budget }
     }
 
     later = words_after(sign, routes, choices, 0, first_word, budget) else continue

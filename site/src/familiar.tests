@@ -2,7 +2,8 @@ import ./street { house_at }
 
 fn way_from(house: Int, walls: [Text]) -> Text? {
   puzzle = house_at(house).puzzle()
-  familiar_way(puzzle.fresh_game.resumed(walls), puzzle.routes).map(way => way.texts().join(" "))
+  game = puzzle.fresh_game.resumed(walls)
+  familiar_way(game.sign, game.allowance(), puzzle.routes).map(way => way.texts().join(" "))
 }
 
 test "a familiar way may cost more than the cheapest, but not more than the allowance" {

@@ -162,7 +162,7 @@ fn put(spot: Spot, letter: Letter?) {
 }
 
 pub fn ask_for_hint() {
-  hint = hint_for(@game, @puzzle.routes) else return
+  hint = hint_for(@game.sign, @game.solution, @puzzle.routes) else return
   topic = topic_of(hint, @game.sign)
   is_showing = @notice is some(shown) and shown.topic == topic
   if @bulb.press(topic, is_showing) { count_hint() }

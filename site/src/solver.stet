@@ -70,15 +70,22 @@ pub fn Routes.everyday(self) -> List<Route> {
     .sorted_by(route => route.cost.repairs)
 }
 
-// A solution that no other in these words beats.
+// A solution that no other in these words beats. Of those, its first word is first in the alphabet.
 pub fn Routes.best(self) -> Sign {
   claim result.solves_with(@history, @vocabulary)
   claim every sign: Sign {
     if sign.solves_with(@history, @vocabulary) { result.repair_count() <= sign.repair_count() }
   }
 
+  claim every sign: Sign {
+    if sign.solves_with(@history, @vocabulary) and sign.repair_count() <= result.repair_count() {
+      result.walls[0].text() <= sign.walls[0].text()
+    }
+  }
+
   first_steps = @steps[0]
-  word = first_steps.keys().min_by(it => first_steps[it].cost.repairs) else panic("a word fits")
+  word =
+    first_steps.keys().min_by(it => (first_steps[it].cost.repairs, it)) else panic("a word fits")
   route = @from(0, word) else panic("each first word has a route")
 
   // Any solution costs at least what its first word's route does, and no route is cheaper than
@@ -93,7 +100,7 @@ pub fn Routes.best(self) -> Sign {
 
   best = Sign.showing(@history, route.words)
   is_solution = best.is_lit() and best.walls.all(wall => @vocabulary.has(wall.text()))
-  if not is_solution or best.repair_count() != route.cost.repairs {
+  if not is_solution or best.walls[0].text() != word or best.repair_count() != route.cost.repairs {
     panic("a route lights the house, with as many repairs as it says")
   }
 

@@ -113,8 +113,8 @@ fn is_worth_playing(history: History) -> Bool {
     and Set.of(texts).size == room_count
 }
 
-// `par` is the fewest repairs that can light the house with everyday words.
-pub data Puzzle { fresh_game: Game, par: Int, routes: Routes }
+// `par` is the fewest repairs that can light the house with everyday words, as `best` does.
+pub data Puzzle { fresh_game: Game, par: Int, best: Sign, routes: Routes }
 
 pub fn House.puzzle(self) -> Puzzle {
   claim result.fresh_game.solution.solves(@history) and result.fresh_game.sign.is_fresh()
@@ -125,8 +125,13 @@ pub fn House.puzzle(self) -> Puzzle {
     if sign.solves_with(@history, :everyday) { result.par <= sign.repair_count() }
   }
 
-  claim any sign: Sign {
-    sign.solves_with(@history, :everyday) and sign.repair_count() == result.par
+  claim result.best.solves_with(@history, :everyday) and result.best.repair_count() == result.par
+
+  // No first word that's earlier in the alphabet earns the star with everyday words.
+  claim every sign: Sign {
+    if sign.solves_with(@history, :everyday) and sign.repair_count() <= result.par {
+      result.best.walls[0].text() <= sign.walls[0].text()
+    }
   }
 
   routes = solve(@history, :listed)
@@ -141,5 +146,5 @@ pub fn House.puzzle(self) -> Puzzle {
 
   // The ranking won't do for par, since it lacks any word that has a cheaper route by rare ones.
   best = solve(@history, :everyday).best()
-  Puzzle { fresh_game, par: best.repair_count(), routes }
+  Puzzle { fresh_game, par: best.repair_count(), best, routes }
 }
