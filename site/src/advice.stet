@@ -1,7 +1,7 @@
 // What the page tells the player.
 import ./decade { Decade, decade_of }
 import ./game { Game, Refusal }
-import ./hint { Hint }
+import ./hint { Aim, Hint }
 import ./sign { Repair, Spot }
 
 // `has_star` says whether this house's star has been earned, in this game or an earlier one.
@@ -71,10 +71,9 @@ pub fn explain_refunds(refunded: [Repair]) -> Text {
 }
 
 // Steps are counted from 1.
-pub fn explain_hint(hint: Hint, step: Size, game: Game) -> Text {
+pub fn explain_hint(hint: Hint, step: Size, aim: Aim, game: Game) -> Text {
   match hint {
-    :give_up(word) =>
-      "{game.sign.walls[0].text()} needs more repairs than this house allows. {clue(word, step)}"
+    :give_up(word) => "{game.sign.walls[0].text()} {shortfall(aim)}. {clue(word, step)}"
     :start_with(word) => clue(word, step)
     :take_back(spot) =>
       "Press Erase to take back the selected repair in the {decade_of(spot.room).label}."
@@ -82,6 +81,11 @@ pub fn explain_hint(hint: Hint, step: Size, game: Game) -> Text {
       "Try repairing the selected letter in the {decade_of(spot.room).label}."
     :repair(spot, word) => "Aim for {word} in the {decade_of(spot.room).label}: change the selected letter to {Char(word[spot.peg])}."
   }
+}
+
+table shortfall(aim: Aim) -> Str {
+  :light => "needs more repairs than this house allows"
+  :star  => "can't earn the star"
 }
 
 fn clue(word: Str, step: Size) -> Text {

@@ -1,7 +1,7 @@
 import random
-import test_tabs { BoundingBox, BrowserTab, css, open_tab, wait }
+import test_tabs { BrowserTab, css, open_tab, wait }
 import ./helpers {
-  is_within, lit_rooms, open_on_phone, repair, selected, spell, spell_on_tray, walls,
+  expect_whole_game_in_view, lit_rooms, open_on_phone, repair, selected, spell, spell_on_tray, walls,
 }
 
 with test_tabs
@@ -109,24 +109,6 @@ test "a short phone shows all five walls and every key as a word is tapped out" 
   workbench = tab.bounding_box(css(".workbench"))
   for peg in tab.bounding_boxes(css(".peg")) { expect peg.y >= 0.0 and not peg.overlaps(workbench) }
   for key in tab.bounding_boxes(css(".key")) { expect key.y + key.height <= 600.0 }
-}
-
-// Nothing needs scrolling to, nothing is under the workbench, and a peg is large enough to tap.
-fn expect_whole_game_in_view(tab: BrowserTab, width: Int, height: Int) {
-  page = tab.bounding_box(css("main"))
-  expect page.y == 0.0 and page.height <= F64(height)
-  for part in tab.bounding_boxes(css("button, .effect, .advice")) {
-    expect is_within(part, BoundingBox { x: 0.0, y: 0.0, width: F64(width), height: F64(height) })
-  }
-
-  workbench = tab.bounding_box(css(".workbench"))
-  for peg in tab.bounding_boxes(css(".peg")) {
-    expect peg.width >= 32.0 and peg.height >= 32.0 and not peg.overlaps(workbench)
-  }
-
-  (effects, gaps) = (tab.bounding_boxes(css(".effect")), tab.bounding_boxes(css(".between")))
-  expect effects.size == 4
-  for index, effect in effects { expect is_within(effect, gaps[index]) }
 }
 
 test "every upright phone from 375 by 600 up shows the whole game, dark or lit" {

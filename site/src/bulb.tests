@@ -1,5 +1,8 @@
-import test_tabs { css, open_tab }
-import ./helpers { ask, hint_count, lane_awards, message, pick, repair, selected, spell }
+import test_tabs { css, open_tab, wait }
+import ./helpers {
+  ask, celebrated_star, expect_whole_game_in_view, hint_count, lane_awards, message, open_on_phone,
+  pick, repair, repairs_left, selected, shared_text, spell, spell_on_tray, walls,
+}
 import ./street { house_at }
 
 test "a clue gives a letter at a time, and then repeats its word" with test_tabs {
@@ -108,6 +111,90 @@ test "a far house is on the lane once it has a hint" with test_tabs {
   tab = open_tab("/?house=500")
   for label in ["Hint", "Houses"] { tab.click(label) }
   expect tab.texts(css(".plot:nth-child(13) .hints")) == ["1 hint"]
+}
+
+test "after a win, the bulb gives up on a word that can't earn the star" with test_tabs {
+  set_time_limit(120s)
+  tab = open_tab("/?house=9")
+  spell(tab, "beat")
+  repair(tab, 1, 3, "m")
+  expect tab.is_visible("Every light is on!") and celebrated_star(tab) is none
+  expect ask(tab) == "BEAT can't earn the star. Try a first word that begins with M."
+  expect selected(tab) == "1950s, letter 1: B"
+  tab.click("M")
+  expect walls(tab) == "MEAT TEAM STEAM STEM STEMS" and repairs_left(tab) == 1
+  expect celebrated_star(tab) == "★ Silver star" and tab.is_disabled("Hint")
+  expect lane_awards(tab) == ["★ Silver star", "1 hint"]
+  expect shared_text(tab).starts_with("I lit Kettle End with no repairs and 1 hint.")
+
+  // With the star, a lit house has no hint, and a dark one's are as they were before the win.
+  tab.click("Undo")
+  tab.press("?")
+  expect tab.is_disabled("Hint") and message(tab).ends_with("You already have this house's star.")
+  tab.click("Play again")
+  expect ask(tab) == "Try a first word that begins with B." and hint_count(tab) == "1 hint"
+}
+
+test "after a win, the bulb keeps a word that earns the star only by rare words" with test_tabs {
+  set_time_limit(120s)
+  tab = open_tab("/?house=10")
+  spell(tab, "eat")
+  repair(tab, 1, 1, "a")
+  repair(tab, 1, 2, "t")
+  for _ in 0..2 {
+    for _ in 0..2 {
+      expect ask(tab) == "Press Erase to take back the selected repair in the 1960s."
+    }
+
+    tab.click("Erase")
+  }
+
+  expect ask(tab) == "Try repairing the selected letter in the 1980s."
+  expect selected(tab) == "1980s, letter 4: A"
+  expect ask(tab) == "Aim for SETTS in the 1980s: change the selected letter to T."
+  spell(tab, "t")
+  expect walls(tab) == "EAT ETA ETAS SETTS SETS"
+  expect lane_awards(tab) == ["★ Silver star", "4 hints"]
+}
+
+test "a saved win aims the hints at the star, and leaves the whole allowance" with test_tabs {
+  set_time_limit(120s)
+  tab = open_tab("/?house=9")
+  spell(tab, "beat")
+  repair(tab, 1, 3, "m")
+  tab.click("Play again")
+  tab.reload()
+  expect ask(tab) == "Try a first word that begins with M."
+  spell(tab, "beat")
+  expect ask(tab) == "BEAT can't earn the star. Try a first word that begins with M."
+  repair(tab, 1, 3, "m")
+  expect tab.is_visible("Every light is on!") and hint_count(tab) == "1 hint"
+}
+
+test "a short phone shows the whole game while hints lead to the star" with test_tabs {
+  set_time_limit(120s)
+  tab = open_on_phone(1, 375, height: 600)
+  spell_on_tray(tab, "POET")
+  for target in [css("#peg-1-1"), "O", "Hint", "Hint"] { tab.tap(target) }
+  expect message(tab) == "POET can't earn the star. Try a first word that begins with BE."
+  expect hint_count(tab) == "2 hints" and tab.is_visible("Done") and tab.count(css(".key")) == 27
+  expect_whole_game_in_view(tab, 375, 600)
+  spell_on_tray(tab, "BEA")
+  expect walls(tab) == "BEAT BAT TAB TABS STABS"
+  expect celebrated_star(tab) == "★ Silver star" and hint_count(tab) == "2 hints"
+  wait(1s)
+  expect_whole_game_in_view(tab, 375, 600)
+}
+
+test "a short phone has room for the longest clues, four hammers and a large count" with test_tabs {
+  set_time_limit(120s)
+  tab = open_on_phone(each(11, 588), 375, height: 600)
+  tab.store(:local, "progress", `{"visits":[[11,{"hints":120}],[588,{"hints":120}]]}`)
+  spell(tab, "mummy")
+  for _ in 0..5 {
+    tab.tap("Hint")
+    expect_whole_game_in_view(tab, 375, 600)
+  }
 }
 
 test "hints about a repair are the same just when the repair and the walls are" {

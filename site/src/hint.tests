@@ -64,7 +64,7 @@ test "the hints light the house with the player's word, or say that it needs too
   for word in words.of_size(house.history.size) {
     var game = puzzle.fresh_game.resumed([word])
     if hint_to_light(game, puzzle) is some(hint)
-        and explain_hint(hint, 1, game).starts_with("{word} needs more repairs") {
+        and explain_hint(hint, 1, :light, game).starts_with("{word} needs more repairs") {
       expect hint is :give_up(_)
       given_up += 1
       continue

@@ -42,7 +42,7 @@ var last_refunds: List<Repair> = []
 // The last thing done was to put a letter on the first wall's last peg.
 var has_just_wrapped = false
 
-// A peg of the lit house has been tapped, so the tray shows in place of the celebration.
+// A peg of the lit house has been tapped or hinted at, so the tray replaces the celebration.
 pub var is_reworking = false
 
 // It's shown in place of the usual advice, until the player's next move.
@@ -53,6 +53,7 @@ pub live message =
 
 pub live is_lit = @game.sign.is_lit()
 pub live has_star = earns_star(@game.sign, @puzzle.par)
+pub live has_hint = not (@is_lit and @visit.has_star())
 pub live can_undo = @steps.can_undo()
 pub live can_redo = @steps.can_redo()
 
@@ -162,12 +163,13 @@ fn put(spot: Spot, letter: Letter?) {
 }
 
 pub fn ask_for_hint() {
-  hint = hint_for(@game.sign, @game.solution, @puzzle.routes) else return
+  aim = @visit.aim()
+  hint = hint_for(@game.sign, @puzzle.example(aim), @puzzle.routes) else return
   topic = topic_of(hint, @game.sign)
   is_showing = @notice is some(shown) and shown.topic == topic
   if @bulb.press(topic, is_showing) { count_hint() }
-  select(hint.spot())
-  @notice = Notice { text: advice.explain_hint(hint, @bulb.step(topic), @game), topic }
+  tap_peg(hint.spot())
+  @notice = Notice { text: advice.explain_hint(hint, @bulb.step(topic), aim, @game), topic }
 }
 
 // It's added to the newest saved count, which another tab may have raised or stopped.
@@ -221,7 +223,8 @@ fn restore(step: Snapshot) {
 
 fn after_change() {
   @notice = none
-  if not @is_lit { stop_reworking() }
+  is_new_star = @has_star and not @visit.has_star()
+  if not @is_lit or is_new_star { stop_reworking() }
   save()
 }
 

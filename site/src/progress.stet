@@ -1,5 +1,6 @@
 // What's remembered from one visit to the next.
 import json { Json }
+import ./hint { Aim }
 import ./sign { Sign }
 import ./street { HouseNumber, first_houses }
 
@@ -27,6 +28,10 @@ pub fn Visit.star(self) -> Star? {
 }
 
 pub fn Visit.can_still_earn_gold(self) -> Bool { not @has_star() and @hints == 0 }
+
+pub fn Visit.aim(self) -> Aim {
+  if @best is some(win) and not win.has_star { :star } else { :light }
+}
 
 // Whether the sign is a better win than this visit has, or earns a star that it hasn't.
 pub fn Visit.lacks_win(self, sign: Sign, par: Int) -> Bool {

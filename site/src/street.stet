@@ -4,6 +4,7 @@ import random
 import time
 import ./accident { Accident }
 import ./game { Game }
+import ./hint { Aim }
 import ./sign { History, Sign, room_count }
 import ./solver { Routes, solve }
 import ./words
@@ -115,6 +116,14 @@ fn is_worth_playing(history: History) -> Bool {
 
 // `par` is the fewest repairs that can light the house with everyday words, as `best` does.
 pub data Puzzle { fresh_game: Game, par: Int, best: Sign, routes: Routes }
+
+// The solution whose number of repairs and first word the hints go by.
+pub fn Puzzle.example(self, aim: Aim) -> read Sign {
+  match aim {
+    :light => @fresh_game.solution
+    :star => @best
+  }
+}
 
 pub fn House.puzzle(self) -> Puzzle {
   claim result.fresh_game.solution.solves(@history) and result.fresh_game.sign.is_fresh()

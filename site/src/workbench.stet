@@ -30,7 +30,7 @@ view HintButton() {
       label="Hint"
       icon={icons.lightbulb}
       warning={if play.visit.can_still_earn_gold() { advice.hint_costs_gold } else { none }}
-      disabled={play.is_lit}
+      disabled={not play.has_hint}
       on.click={play.ask_for_hint()}
     />
     if play.visit.hints > 0 {

@@ -149,7 +149,7 @@ test "a hint says when the first word can't work, and offers one that can" {
   for _ in 0..2 { tab.press("?") }
   expect message(tab) == "Aim for TEAM in the 1960s: change the selected letter to M."
   tab.press("m")
-  expect walls(tab) == "BEAT TEAM STEAM STEM STEMS" and tab.is_disabled("Hint")
+  expect walls(tab) == "BEAT TEAM STEAM STEM STEMS" and tab.is_enabled("Hint")
 }
 
 test "a touch player can change a lit house, and keeps the win" {
