@@ -83,7 +83,10 @@ test "the house lights up only while all five walls are words" {
 test "the rules open and close" {
   tab = open_tab("/")
   tab.click("How to play")
-  expect tab.has_text(css("dialog"), "the repair is refunded")
+  for words in ["the repair is refunded", "a hint's next step", "gold", "silver"] {
+    expect tab.has_text(css("dialog"), words)
+  }
+
   tab.click("Close")
   expect tab.count(css("dialog")) == 0
 }

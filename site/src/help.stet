@@ -26,6 +26,18 @@ pub view Help(on.close) {
       "If you change the past so that a repaired letter is no longer there, "
       "the repair is refunded."
     </p>
+    <p>
+      <strong>"Take hints a step at a time. "</strong>
+      "Press the bulb again for a hint's next step: "
+      "another letter of a first word, or what to make of the letter that it selected. "
+      "Once you've lit a house, its hints lead to the star."
+    </p>
+    <p>
+      <strong>"Earn a gold star, or a silver one. "</strong>
+      "Match the game's best number of repairs to earn a house's star. "
+      "It's gold if you've taken no hints there, and otherwise silver, for good. "
+      "Each new step counts as a hint, but a repeated step or a glowing key doesn't."
+    </p>
     <details class="wide-only">
       <summary>"Keys"</summary>
       <shortcuts.Sheet commands={keys.commands}/>
