@@ -188,13 +188,16 @@ test "a short phone shows the whole game while hints lead to the star" with test
 
 test "a short phone has room for the longest clues, four hammers and a large count" with test_tabs {
   set_time_limit(120s)
-  tab = open_on_phone(each(11, 588), 375, height: 600)
+  (house, last_step) = each((11, "MUMMY needs more repairs"), (588, "Aim for"))
+  tab = open_on_phone(house, 375, height: 600)
   tab.store(:local, "progress", `{"visits":[[11,{"hints":120}],[588,{"hints":120}]]}`)
   spell(tab, "mummy")
   for _ in 0..5 {
     tab.tap("Hint")
     expect_whole_game_in_view(tab, 375, 600)
   }
+
+  expect message(tab).starts_with(last_step)
 }
 
 test "hints about a repair are the same just when the repair and the walls are" {

@@ -75,7 +75,17 @@ p { margin: 0; }
 .helpful { background: var(--lamplight); box-shadow: 0 3px #a9772c, 0 0 12px #ffd67866; color: var(--ink); }
 .erase, .done { width: calc(15% - 3.4px); font-size: 14px; }
 .done { display: grid; }
-.done button { min-width: 0; min-height: 0; height: auto; padding: 0; border-radius: 6px; font-weight: 700; }
+
+.done button {
+  min-width: 0;
+  min-height: 0;
+  height: auto;
+  padding: 0;
+  border: 2px solid var(--lamplight);
+  border-radius: 6px;
+  color: var(--lamplight);
+  font-weight: 700;
+}
 
 @media (width < 900px) {
   .workbench { --tray-height: 128px; --refunds-height: 16px; gap: 4px; padding: 4px 8px 12px; border-radius: 16px 16px 0 0; }

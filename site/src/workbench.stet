@@ -58,7 +58,7 @@ view LetterTray() {
           // Its place is kept, so that the keys don't move as the house lights up or goes dark.
           <div class="done">
             if play.is_reworking {
-              <button class="primary" on.click={play.stop_reworking()}>"Done"</button>
+              <button on.click={play.stop_reworking()}>"Done"</button>
             }
           </div>
         }
