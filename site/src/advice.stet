@@ -92,3 +92,12 @@ fn clue(word: Str, step: Size) -> Text {
   if step == word.size { return "Try starting with {word}." }
   "Try a first word that begins with {word[..step]}."
 }
+
+// An early step reads the same whatever a later one holds, so it can't give that away.
+pub proof fn steps_give_nothing_away(a: Str, b: Str, step: Size, spot: Spot, aim: Aim, game: Game) {
+  claim explain_hint(:repair(spot, a), 1, aim, game) == explain_hint(:repair(spot, b), 1, aim, game)
+  claim if step < a.size and step < b.size and a[..step] == b[..step] {
+    explain_hint(:start_with(a), step, aim, game) == explain_hint(:start_with(b), step, aim, game)
+      and explain_hint(:give_up(a), step, aim, game) == explain_hint(:give_up(b), step, aim, game)
+  }
+}

@@ -1,7 +1,8 @@
 import random
 import test_tabs { BrowserTab, css, open_tab, wait }
 import ./helpers {
-  expect_whole_game_in_view, lit_rooms, open_on_phone, repair, selected, spell, spell_on_tray, walls,
+  expect_whole_game_in_view, lit_rooms, open_on_phone, repair, selected, spell, spell_on_tray,
+  walls,
 }
 
 with test_tabs

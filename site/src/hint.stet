@@ -19,6 +19,7 @@ pub type Hint =
 // word when the player's won't do.
 pub fn hint_for(sign: Sign, example: Sign, routes: Routes) -> Hint? {
   require routes.history == sign.history and routes.vocabulary == :listed
+  require example.history == sign.history and example.is_lit()
   claim (result is none) == (sign.is_lit() and sign.repair_count() <= example.repair_count())
   claim if result is some(:give_up(_)) { first_word_cant_work(sign, example.repair_count()) }
   claim if result is some(:start_with(word) | :give_up(word)) { example.walls[0].shows(word) }

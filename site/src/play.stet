@@ -70,9 +70,7 @@ tested claim if @is_lit {
 tested claim if @has_star { @visit.has_star() }
 
 // A lit house offers its star just when the lane doesn't have it.
-tested claim if @is_lit and @notice is none {
-  @message.contains("For a star") != @visit.has_star()
-}
+tested claim if @is_lit and @notice is none { @message.contains("For a star") != @visit.has_star() }
 
 fn number_in_address() -> HouseNumber? { HouseNumber.of(try router.query("house")?.to_int()) }
 

@@ -30,6 +30,8 @@ pub fn Visit.star(self) -> Star? {
 pub fn Visit.can_still_earn_gold(self) -> Bool { not @has_star() and @hints == 0 }
 
 pub fn Visit.aim(self) -> Aim {
+  claim (result == :star) == (@best is not none and not @has_star())
+
   if @best is some(win) and not win.has_star { :star } else { :light }
 }
 

@@ -98,6 +98,19 @@ pub fn Routes.best(self) -> Sign {
     prove route.cost.repairs <= sign.repairs_after(0)
   }
 
+  // One that's as cheap has a first word that tied with this one, and lost by the alphabet.
+  prove every other, step in first_steps { step.cost.repairs > route.cost.repairs or word <= other }
+  prove every sign: Sign {
+    if sign.solves_with(@history, @vocabulary) and sign.repair_count() <= route.cost.repairs {
+      word <= sign.walls[0].text()
+    }
+  } by {
+    prove sign.walls[0].shows_listed_word()
+    prove sign.walls[0].shows(sign.walls[0].text())
+    prove first_steps.get(sign.walls[0].text()) is some(step)
+      and step.cost.repairs <= sign.repairs_after(0)
+  }
+
   best = Sign.showing(@history, route.words)
   is_solution = best.is_lit() and best.walls.all(wall => @vocabulary.has(wall.text()))
   if not is_solution or best.walls[0].text() != word or best.repair_count() != route.cost.repairs {
