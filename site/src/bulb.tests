@@ -100,6 +100,14 @@ test "a tab that hasn't yet heard of another's hints doesn't undo them" with tes
   expect hint_count(tab) == count
 }
 
+test "a hint isn't left showing over walls that another tab has just changed" with test_tabs {
+  tab = open_tab("/?house=9")
+  tab.store(:local, "progress", `{"visits":[[9,{"walls":["JAZZ"]}]]}`, is_heard: false)
+  tab.click("Hint")
+  expect walls(tab).starts_with("JAZZ") and message(tab).starts_with("ZAZJ isn't in the word list.")
+  expect ask(tab).ends_with("begins with B.") and hint_count(tab) == "1 hint"
+}
+
 test "hints are counted when nothing can be saved" with test_tabs {
   tab = open_tab("/?house=9")
   tab.set_storage_full(true)

@@ -165,9 +165,12 @@ pub fn ask_for_hint() {
   hint = hint_for(@game.sign, @puzzle.example(aim), @puzzle.routes) else return
   topic = topic_of(hint, @game.sign)
   is_showing = @notice is some(shown) and shown.topic == topic
-  if @bulb.press(topic, is_showing) { count_hint() }
+  is_new = @bulb.press(topic, is_showing)
   tap_peg(hint.spot())
   @notice = Notice { text: advice.explain_hint(hint, @bulb.step(topic), aim, @game), topic }
+
+  // This comes last, since saving can bring in another tab's walls, which take the hint away.
+  if is_new { count_hint() }
 }
 
 // It's added to the newest saved count, which another tab may have raised or stopped.
