@@ -64,6 +64,16 @@ test "a hint about a repair gives its peg, and then its letter" with test_tabs {
   expect ask(tab) == which_peg and hint_count(tab) == "4 hints"
 }
 
+test "until a clue's last step, neither the screen nor a label has its word" with test_tabs {
+  tab = open_tab("/?house=9")
+  has_word = css("[aria-label*=BEAT], [aria-description*=BEAT], [data-tip*=BEAT], [title*=BEAT]")
+  for step in 1..=4 {
+    tab.press("?")
+    expect tab.screen().contains("BEAT") == (step == 4) and tab.count(has_word) == 0
+    expect selected(tab) == "1950s, letter 1: bare"
+  }
+}
+
 test "a hint that another notice has replaced comes back at the same step" with test_tabs {
   tab = open_tab("/?house=10")
   spell(tab, "eat")
