@@ -7,8 +7,15 @@ import ./street { HouseNumber, first_houses }
 pub data Win { words: List<Text>, repairs: Int, has_star: Bool }
 pub Win is Json
 
-// The repairs aren't saved, since the text of the five walls determines them.
-pub data Visit { walls: List<Text> = [], best: Win? = none, hints: Size = 0 }
+// The repairs aren't saved, since the text of the five walls determines them. A house that's been
+// taken off the lane is only marked, so that it keeps its win, its star and its count of hints.
+pub data Visit {
+  walls: List<Text> = [],
+  best: Win? = none,
+  hints: Size = 0,
+  is_removed: Bool = false,
+}
+
 pub Visit is Json
 
 pub fn Visit.has_star(self) -> Bool { @best is some(win) and win.has_star }
@@ -47,11 +54,32 @@ pub Progress is Json
 
 pub fn Progress.visit(self, number: HouseNumber) -> Visit { @visits.get(number) else Visit {} }
 
-// The first houses, and then any others that have been played.
+pub fn is_removable(number: Int) -> Bool { number > first_houses.size }
+
+// The first houses, and then any others that have been played and not removed since.
 pub fn Progress.known_houses(self) -> List<HouseNumber> {
   first = List.filled_by(first_houses.size, index => index + 1)
-  others = @visits.keys().filter(number => number > first_houses.size)
-  (first + others).filter_map(number => HouseNumber.of(number))
+  others = @visits.filter_map((number, visit) => {
+    if is_removable(number) and not visit.is_removed { HouseNumber.of(number) } else { none }
+  })
+
+  first.filter_map(number => HouseNumber.of(number)) + others
+}
+
+pub fn Progress.remove(edit self, number: HouseNumber) {
+  require is_removable(number)
+
+  if edit @visits.get(number) is some(visit) {
+    visit.walls = []
+    visit.is_removed = true
+  }
+}
+
+// Puts the house at the end of the lane, unless it's on it already.
+pub fn Progress.join_lane(edit self, number: HouseNumber) {
+  visit = Visit { ..@visit(number), is_removed: false }
+  if @visit(number).is_removed { @visits.retain((other, _) => other != number) }
+  @visits[number] = visit
 }
 
 // No house's count is lower, and no star is lost or has changed color.
@@ -99,7 +127,8 @@ pub fn Progress.record(edit self, number: HouseNumber, sign: Sign, par: Int) {
     other == number or @visits.get(other) == (old @visits).get(other)
   }
 
-  edit visit = @visits.get_or_insert(number, Visit {})
+  @join_lane(number)
+  edit visit = @visits[number]
   visit.walls = sign.texts()
   if not sign.is_lit() { return }
 
@@ -124,6 +153,7 @@ pub fn Progress.count_hint(edit self, number: HouseNumber) {
     other == number or @visits.get(other) == (old @visits).get(other)
   }
 
-  edit visit = @visits.get_or_insert(number, Visit {})
+  @join_lane(number)
+  edit visit = @visits[number]
   if not visit.has_star() { visit.hints += 1 }
 }

@@ -40,3 +40,52 @@ test "hints are counted through a win, and until the star" {
     expect progress.visit(1).hints == count and progress.visit(2).hints == 0
   }
 }
+
+fn far_houses(progress: Progress) -> List<HouseNumber> { progress.known_houses()[12..] }
+
+test "a removed house leaves the lane in order, and a move or a hint puts it at the end" {
+  var progress = Progress {}
+  for number in [500, 13, 77, 900] { progress.record(number, ending_in("RAX"), 1) }
+  progress.remove(500)
+  progress.record(13, ending_in("BIT"), 1)
+  expect far_houses(progress) == [13, 77, 900] and progress.visit(500).walls.is_empty()
+  if each(true, false) {
+    progress.record(500, ending_in("RAX"), 1)
+  } else {
+    progress.count_hint(500)
+  }
+
+  expect far_houses(progress) == [13, 77, 900, 500]
+}
+
+test "removing a house can't lose its star, or make it gold" {
+  var progress = Progress {}
+  progress.count_hint(500)
+  progress.remove(500)
+  progress.record(500, ending_in("BAT"), 1)
+  progress.remove(500)
+  expect progress.visit(500).star() == :silver and progress.visit(500).hints == 1
+}
+
+type Deed = move | hint | remove
+
+test "the lane is a plain list of the houses played, through every save" (deeds: List<(Deed, u8)>) {
+  var progress = Progress {}, lane = List<HouseNumber>()
+  for (deed, drawn) in deeds {
+    number = 13 + Int(drawn % 5)
+    match deed {
+      :move => progress.record(number, ending_in("RAX"), 1)
+      :hint => progress.count_hint(number)
+      :remove => progress.remove(number)
+    }
+
+    if deed == :remove {
+      lane.retain(other => other != number)
+    } else if not lane.has(number) {
+      lane.push(number)
+    }
+
+    progress = json.decode<Progress>(json.encode(progress))
+    expect far_houses(progress) == lane
+  }
+}
