@@ -20,6 +20,10 @@
 .hints { color: var(--faint); font-size: 12px; }
 .plot svg { width: 80px; height: 72px; }
 
+/* Remove has a row of its own, and a gap, so that a finger that's meant for it misses the house. */
+.far-plot { display: grid; grid-template: 1fr auto / minmax(0, 1fr); gap: 6px; margin-bottom: 16px; }
+.remove { justify-self: center; border: 1px solid #ffffff38; font-size: 13px; }
+
 text { fill: #fff3dc; font-size: 12px; font-weight: 700; text-anchor: middle; }
 .walls { fill: #4d3f5e; }
 .tiles { fill: #4a4a82; }

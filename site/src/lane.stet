@@ -4,7 +4,7 @@ import locale
 import time
 import ./advice
 import ./play
-import ./progress { Visit }
+import ./progress { Visit, is_removable }
 import ./street { HouseNumber, house_at, house_of_the_day, last_number, numbered_house }
 import ./controls { StarLabel, TitledDialog }
 
@@ -12,6 +12,14 @@ pub view Lane(on.close) {
   fn go_to(number: HouseNumber) {
     play.open_house(number)
     on.close()
+  }
+
+  // The focus goes to the house that takes its place, or else to the last.
+  fn remove(number: HouseNumber) {
+    place = play.progress.known_houses().find(number) else return
+    play.remove_house(number)
+    remaining = play.progress.known_houses()
+    Window.focus(plot_id(remaining[min(place, remaining.size - 1)]))
   }
 
   <TitledDialog class="lane" heading="Memory Lane" on.close={on.close()}>
@@ -28,7 +36,17 @@ pub view Lane(on.close) {
     </div>
     <div class="plots">
       for number in play.progress.known_houses() {
-        <Plot number={number} visit={play.progress.visit(number)} on.choose={go_to(number)}/>
+        visit = play.progress.visit(number)
+        if is_removable(number) {
+          <div class="far-plot">
+            <Plot number={number} visit={visit} on.choose={go_to(number)}/>
+            <button class="ghost remove" aria-label="Remove No. {number}" on.click={remove(number)}>
+              "Remove"
+            </button>
+          </div>
+        } else {
+          <Plot number={number} visit={visit} on.choose={go_to(number)}/>
+        }
       }
     </div>
   </TitledDialog>
@@ -38,10 +56,13 @@ fn today() -> time.Date {
   locale.local_date(Clock.now()) else panic("the clock has no date")
 }
 
+fn plot_id(number: HouseNumber) -> HtmlName { "house-{number}" }
+
 view Plot(number: HouseNumber, visit: Visit, on.choose) {
   live house = house_at(number)
 
   <button
+    id={plot_id(number)}
     class="plain plot"
     class.lit={visit.best is not none}
     aria-current={if number == play.number { "true" }}

@@ -61,6 +61,7 @@ pub live can_redo = @steps.can_redo()
 tested claim @game.solution == @puzzle.fresh_game.solution
 tested claim @selected.peg < @game.sign.walls[@selected.room].pegs.size
 tested claim if @is_reworking { @is_lit }
+tested claim if @visit.is_removed { @game == @puzzle.fresh_game and not @can_undo and not @can_redo }
 
 // A win or a star that the page shows is on the lane too, however it came about.
 tested claim if @is_lit {
@@ -96,6 +97,15 @@ pub fn open_house(chosen: HouseNumber) {
 }
 
 pub fn open_next_house() { open_house(HouseNumber.of(@number + 1) else 1) }
+
+pub fn remove_house(chosen: HouseNumber) { @saved.change(it => it.remove(chosen)) }
+
+// The walls may have been bare already, so they can't tell that this tab or another has removed it.
+task start_afresh_on_removal {
+  run while @visit.is_removed
+
+  load_game()
+}
 
 fn follow_other_tab() {
   if saved_game() != @game { load_game() }
@@ -170,7 +180,12 @@ pub fn ask_for_hint() {
   @notice = Notice { text: advice.explain_hint(hint, @bulb.step(topic), aim, @game), topic }
 
   // This comes last, since saving can bring in another tab's walls, which take the hint away.
-  if is_new { count_hint() }
+  if is_new { count_hint() } else if @visit.is_removed { rejoin_lane() }
+}
+
+fn rejoin_lane() {
+  played = @number
+  @saved.change(it => it.join_lane(played))
 }
 
 // It's added to the newest saved count, which another tab may have raised or stopped.
