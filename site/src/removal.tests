@@ -1,5 +1,11 @@
+import json
 import test_tabs { BrowserTab, css, open_tab, wait }
-import ./helpers { open_on_phone, repair, repairs_left, selected, spell, spell_on_tray, walls }
+import ./helpers {
+  ask, hint_count, lane_awards, message, open_on_phone, repair, repairs_left, selected, spell,
+  spell_on_tray, walls,
+}
+
+import ./street { house_at }
 
 with test_tabs
 
@@ -120,4 +126,124 @@ test "Remove can be tapped on a short phone, and covers nothing" {
   expect not tab.overflows_horizontally(css("html, dialog, .plots"))
   tab.tap("Remove No. 500")
   expect listed(tab) == ["13"] and tab.address() == "/?house=1"
+}
+
+// Games from before Remove have these houses on the lane, whatever they've saved of them.
+fn with_old_save(take tab: BrowserTab, numbers: [Int]) -> BrowserTab {
+  visits = numbers.map(number => "[{number}," + `{"walls":[],"best":null,"hints":1}]`).join(",")
+  tab.store(:local, "progress", `{"last_house":1,"visits":[` + visits + `]}`)
+  tab.reload()
+  tab
+}
+
+// Another Remove, a house or the backdrop may then be under the pointer.
+test "a double click removes one house, opens none and leaves Houses open" {
+  set_time_limit(120s)
+  (width, height) = each((375, 600), (1280, 1100))
+  (numbers, removed) = each(([500, 13][..], 500), ([500][..], 500), ([500, 13, 77, 78, 79][..], 13))
+  tab = with_old_save(open_on_phone(1, width, height: height), numbers)
+  tab.click("Houses")
+  tab.double_click("Remove No. {removed}")
+  expect listed(tab) == numbers.filter(number => number != removed).map(number => "{number}")
+  expect tab.address() == "/?house=1"
+}
+
+test "holding a key on Remove doesn't open the house that gets the focus" {
+  set_time_limit(120s)
+  key = each("enter", "space")
+  tab = with_old_save(open_on_phone(1, 375), [500, 13])
+  tab.click("Houses")
+  tab.focus("Remove No. 500")
+  tab.key_down(key)
+  for _ in 0..3 {
+    wait(400ms)
+    tab.key_repeat(key)
+  }
+
+  tab.key_up(key)
+  expect listed(tab) == ["13"] and tab.is_focused(css("#house-13")) and tab.address() == "/?house=1"
+}
+
+test "a house whose walls were bare already still loses its selection, Undo and Redo" {
+  set_time_limit(120s)
+  tabs = [open_tab("/?house=500"), open_tab("/?house=500")]
+  for key in ["q", "backspace", "u", "ctrl+z", "down"] { tabs[0].press(key) }
+  expect first_wall(tabs[0]) == "" and tabs[0].is_enabled("Undo") and tabs[0].is_enabled("Redo")
+  remove(tabs[each(0, 1)], 500)
+  expect_afresh_in_500(tabs[0])
+}
+
+test "removing another house leaves this one's walls, selection and Undo" {
+  set_time_limit(120s)
+  tab = after_playing([13])
+  tab.visit("/?house=500")
+  spell(tab, "qu")
+  remove(tab, 13)
+  expect first_wall(tab) == "QU" and selected(tab) == "1950s, letter 3: bare"
+  expect tab.is_enabled("Undo")
+}
+
+test "looking round a removed house leaves it off the lane, while another tab plays on" {
+  set_time_limit(120s)
+  tab = open_tab("/")
+  for label in ["Houses", "Today's house", "A"] { tab.click(label) }
+  remove(tab, house_played(tab).cut(' ').1?.to_int() else panic("the roof has the number"))
+  for target in ["Houses", css("#house-2"), "Houses", "Today's house"] { tab.click(target) }
+  for key in ["right", "ctrl+z"] { tab.press(key) }
+  elsewhere = open_tab("/?house=1")
+  spell(elsewhere, "b")
+  expect selected(tab) == "1950s, letter 2: bare" and look_at_lane(elsewhere).is_empty()
+}
+
+test "a tab that hasn't yet heard of a removal doesn't undo it by playing elsewhere" {
+  set_time_limit(120s)
+  tab = after_playing([500, 13])
+  tab.store(:local, "progress", `{"visits":[[500,{"is_removed":true}],[13,{}]]}`, is_heard: false)
+  spell(tab, "b")
+  tab.reload()
+  expect look_at_lane(tab) == ["13"]
+}
+
+test "a hint goes with its house, and asking again brings both back without counting it twice" {
+  set_time_limit(120s)
+  tab = open_tab("/?house=500")
+  hint = ask(tab)
+  remove(tab, 500)
+  expect message(tab) != hint and look_at_lane(tab).is_empty()
+  expect ask(tab) == hint and hint_count(tab) == "1 hint" and look_at_lane(tab) == ["500"]
+}
+
+test "a lit house goes dark and stays off the lane, and comes back with its star and its count" {
+  set_time_limit(120s)
+  tab = open_tab("/?house=500")
+  tab.click("Hint")
+  lit = json.encode(house_at(500).puzzle().example(:star).texts())
+  tab.store(:local, "progress", `{"visits":[[500,{"hints":1,"walls":` + lit + `}]]}`)
+  expect tab.is_visible("★ A perfect house! ★")
+  remove(tab, 500)
+  expect_afresh_in_500(tab)
+  tab.reload()
+  expect look_at_lane(tab).is_empty()
+  spell(tab, "z")
+  expect lane_awards(tab) == ["★ Silver star", "1 hint"]
+}
+
+test "typing in Houses plays nothing, after another tab removes the house that had the focus" {
+  set_time_limit(120s)
+  tab = open_on_phone(500, 375)
+  spell(tab, "qu")
+  tab.click("Houses")
+  tab.focus("Remove No. 500")
+  tab.store(:local, "progress", `{"visits":[[500,{"is_removed":true}]]}`)
+  spell(tab, "z")
+  expect listed(tab).is_empty()
+}
+
+test "a house can be removed when nothing can be saved" {
+  tab = open_tab("/?house=500")
+  spell(tab, "qu")
+  tab.set_storage_full(true)
+  remove(tab, 500)
+  expect_afresh_in_500(tab)
+  expect look_at_lane(tab).is_empty()
 }
