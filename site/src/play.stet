@@ -61,7 +61,10 @@ pub live can_redo = @steps.can_redo()
 tested claim @game.solution == @puzzle.fresh_game.solution
 tested claim @selected.peg < @game.sign.walls[@selected.room].pegs.size
 tested claim if @is_reworking { @is_lit }
-tested claim if @visit.is_removed { @game == @puzzle.fresh_game and not @can_undo and not @can_redo }
+
+tested claim if @visit.is_removed {
+  @game == @puzzle.fresh_game and not @can_undo and not @can_redo
+}
 
 // A win or a star that the page shows is on the lane too, however it came about.
 tested claim if @is_lit {

@@ -4,6 +4,8 @@ import ./hint { Aim }
 import ./sign { Sign }
 import ./street { HouseNumber, first_houses }
 
+part proofs/progress
+
 pub data Win { words: List<Text>, repairs: Int, has_star: Bool }
 pub Win is Json
 
@@ -58,6 +60,12 @@ pub fn is_removable(number: Int) -> Bool { number > first_houses.size }
 
 // The first houses, and then any others that have been played and not removed since.
 pub fn Progress.known_houses(self) -> List<HouseNumber> {
+  claim every house: HouseNumber {
+    result.has(house) == (house <= 12 or (@visits.has(house) and not @visit(house).is_removed))
+  }
+
+  claim result == [1, 2, 3, 4, 5, 6, 7, 8, 9, 10, 11, 12] + listed(@visits.entry_list())
+
   first = List.filled_by(first_houses.size, index => index + 1)
   others = @visits.filter_map((number, visit) => {
     if is_removable(number) and not visit.is_removed { HouseNumber.of(number) } else { none }
@@ -68,18 +76,63 @@ pub fn Progress.known_houses(self) -> List<HouseNumber> {
 
 pub fn Progress.remove(edit self, number: HouseNumber) {
   require is_removable(number)
+  claim keeps_counts_and_stars(old self, self)
+
+  // It leaves the lane, and the others keep their order.
+  claim @known_houses() == (old self).known_houses().filter(house => house != number)
+
+  // It loses only its walls, and no other house changes.
+  spec before = (old self).visit(number)
+  claim @visit(number).walls.is_empty()
+  claim @visit(number).best == before.best and @visit(number).hints == before.hints
+  claim @last_house == old @last_house and every other: Int {
+    other == number or @visits.get(other) == (old @visits).get(other)
+  }
 
   if edit @visits.get(number) is some(visit) {
     visit.walls = []
     visit.is_removed = true
   }
+
+  proof marking_keeps_order((old @visits).entry_list(), @visits.entry_list(), number)
+  spec first: [Int] = [1, 2, 3, 4, 5, 6, 7, 8, 9, 10, 11, 12]
+  proof filter_all(first, house => house != number)
+  proof filter_join(first, listed((old @visits).entry_list()), house => house != number)
+  prove @known_houses() == first + listed(@visits.entry_list())
+  prove (old self).known_houses() == first + listed((old @visits).entry_list())
 }
 
-// Puts the house at the end of the lane, unless it's on it already.
+// The house is added at the end of the lane, unless it was on it, and no other comes, goes or
+// moves.
+spec fn joins_lane(before: Progress, after: Progress, number: HouseNumber) -> Bool {
+  lane = before.known_houses()
+  after.known_houses() == if lane.has(number) { lane } else { lane + [number] }
+}
+
 pub fn Progress.join_lane(edit self, number: HouseNumber) {
+  claim joins_lane(old self, self, number)
+  claim @visits.get(number) == Visit { ..(old self).visit(number), is_removed: false }
+  claim @last_house == old @last_house and every other: Int {
+    other == number or @visits.get(other) == (old @visits).get(other)
+  }
+
   visit = Visit { ..@visit(number), is_removed: false }
-  if @visit(number).is_removed { @visits.retain((other, _) => other != number) }
+  if @visit(number).is_removed {
+    proof dropping_keeps_order(@visits.entry_list(), number)
+    @visits.retain((other, _) => other != number)
+  }
+
+  spec kept = @visits
+  prove listed(kept.entry_list()) == listed((old @visits).entry_list())
   @visits[number] = visit
+  prove if kept.has(number) { listed(@visits.entry_list()) == listed(kept.entry_list()) } by {
+    if kept.has(number) { editing_keeps_order(kept.entry_list(), @visits.entry_list()) }
+  }
+
+  prove if not kept.has(number) {
+    listed(@visits.entry_list())
+      == listed(kept.entry_list()) + if number > 12 { [number] } else { [] }
+  }
 }
 
 // No house's count is lower, and no star is lost or has changed color.
@@ -94,6 +147,7 @@ pub fn earns_star(sign: Sign, par: Int) -> Bool { sign.is_lit() and sign.repair_
 
 pub fn Progress.record(edit self, number: HouseNumber, sign: Sign, par: Int) {
   claim keeps_counts_and_stars(old self, self)
+  claim joins_lane(old self, self, number)
 
   // Playing on never loses a win or makes it worse, in this house or any other.
   claim every house, earlier in old @visits {
@@ -143,6 +197,7 @@ pub fn Progress.record(edit self, number: HouseNumber, sign: Sign, par: Int) {
 
 pub fn Progress.count_hint(edit self, number: HouseNumber) {
   claim keeps_counts_and_stars(old self, self)
+  claim joins_lane(old self, self, number)
 
   spec before = (old self).visit(number)
   claim @visit(number).hints == if before.has_star() { before.hints } else { before.hints + 1 }
