@@ -94,6 +94,7 @@ pub fn Progress.remove(edit self, number: HouseNumber) {
     visit.is_removed = true
   }
 
+  // The mark takes it out of the rest of the lane, and it isn't one of the first twelve.
   proof marking_keeps_order((old @visits).entry_list(), @visits.entry_list(), number)
   spec first: [Int] = [1, 2, 3, 4, 5, 6, 7, 8, 9, 10, 11, 12]
   proof filter_all(first, house => house != number)
@@ -102,8 +103,7 @@ pub fn Progress.remove(edit self, number: HouseNumber) {
   prove (old self).known_houses() == first + listed((old @visits).entry_list())
 }
 
-// The house is added at the end of the lane, unless it was on it, and no other comes, goes or
-// moves.
+// The house goes at the end of the lane, unless it was on it. No other comes, goes or moves.
 spec fn joins_lane(before: Progress, after: Progress, number: HouseNumber) -> Bool {
   lane = before.known_houses()
   after.known_houses() == if lane.has(number) { lane } else { lane + [number] }
@@ -122,6 +122,7 @@ pub fn Progress.join_lane(edit self, number: HouseNumber) {
     @visits.retain((other, _) => other != number)
   }
 
+  // A key that's still there keeps its place, and a new one goes last.
   spec kept = @visits
   prove listed(kept.entry_list()) == listed((old @visits).entry_list())
   @visits[number] = visit
