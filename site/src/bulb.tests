@@ -128,7 +128,7 @@ test "hints are counted when nothing can be saved" with test_tabs {
 test "a far house is on the lane once it has a hint" with test_tabs {
   tab = open_tab("/?house=500")
   for label in ["Hint", "Houses"] { tab.click(label) }
-  expect tab.texts(css(".plot:nth-child(13) .hints")) == ["1 hint"]
+  expect tab.texts(css(".far-plot:nth-child(13) .hints")) == ["1 hint"]
 }
 
 test "after a win, the bulb gives up on a word that can't earn the star" with test_tabs {
