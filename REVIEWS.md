@@ -50,3 +50,69 @@ All of it was on the built page in Chromium, with no real phone or screen reader
    the allowance, as a new word list could make them, lose their latest repairs: BOLD, CAT in house
    1 opens as BOLD, CAD.
 7. **Some real words are refused,** such as DUSKS in house 4. README.md says so.
+
+## 2027-01-08, a second review, of fdde620
+
+I looked where the first didn't, and found three small bugs. Two need a slow touch screen, and one
+of those loses saved walls. I found no fault in the puzzles, the hints or the refunds.
+
+### What I tried
+
+The first two were on a native build of the rules. The rest were on the built page in Chromium, with
+no real phone or screen reader. A slow phone here is Chromium with its processor throttled.
+
+- All 99,999 houses, which have 13,445 different runs of accidents. None panics, each allows one to
+  four repairs, and par is always within the allowance.
+- Following the hints from over a million muddled games, to light the house and for the star. They
+  never went round in a circle, named a move that was refused, or gave up on a word partway.
+- About 6,800 moves in 76 games, by mouse, keys and touch. A separate model agreed on the glowing
+  keys, the selection, refund notices, Undo and Redo, the tray, the stars' colors, and each hint's
+  step, count and familiar way.
+- Double presses on a slow device, repeated taps on Remove, blocked storage, a killed browser, Share
+  over plain HTTP, held keys, other keyboard layouts, high contrast, and the sound itself.
+- Five states of the game on over 100 screen sizes. Every upright one from 375 by 600 up fits.
+- `stet release`, which passes.
+
+### Bugs
+
+Each double tap is two taps 0.18 seconds apart, on a 375 by 600 touch screen.
+
+1. **On a slow phone, a double tap on Remove removes two houses.**
+   - Input: with QU saved in each of houses 500 to 864, open Houses, slow the processor 10 times,
+     and double-tap "Remove No. 504".
+   - Right answer: only 504 goes. README.md says that "a double click removes one house", and the
+     ticket that "removing a house changes no other house".
+   - What it did: in 7 of 8 tries it also removed 505, whose walls then opened bare, with no way
+     back. It happened too with 60 far houses at 20 times slower (4 of 4), and 1,000 at 4 times (3
+     of 4). It never did with a mouse, at full speed, or with up to 365 houses at 6 times slower.
+2. **On a slow phone, a double tap on Next house changes a letter in that house.**
+   - Input: type CAT in house 2, and BEAT in house 1. Slow the processor 6 times, and double-tap
+     Next house.
+   - Right answer: house 2 with CAT, as at full speed. The tray wasn't showing at either tap.
+   - What it did: it opened house 2 and saved MAT, in 3 of 3 tries. It needs no long lane. From
+     nothing saved, the stray M came every time at 5 times slower or more, and never at 4.
+3. **The warning that nothing can be saved has a button that can hardly be read.**
+   - Input: block the site's storage in the browser's settings, and tap a letter at 375 by 600.
+   - Right answer: a readable Dismiss, since the warning covers the tray's lower two rows.
+   - What it did: Dismiss is near black on dark blue, a contrast of under 2 to 1. It does work.
+
+### For the owner to decide
+
+1. **Saving has a third gap: a browser that's killed loses its latest saves.** In house 1, type B,
+   wait 7 seconds, and type EAT for the gold star. Killed 2, 10 or 30 seconds later, the browser
+   reopened with B alone and no notice. After 70 seconds it kept the win. README.md names two gaps.
+2. **Tidying the lane by pressing in one place can open a house.** At 375 by 600, play houses 500,
+   13, 77 and 900, go to house 1, and scroll Houses to its end. Tap "Remove No. 500", and the same
+   place 0.6 seconds later. The lane has slid down a row, so house 10 opens, and house 1's Undo is
+   gone. A mouse does the same at 1280 by 800, with five far houses. Should the lane hold still?
+3. **Next house, after Today's house, is tomorrow's.** Today's is 20839, and Next house is 20840. I
+   lit both and moved the clock on a day, and Today's house opened already lit. Puzzles repeat under
+   other names too: 897 and 898 have the same accidents, as do the houses for 1 and 4 December 2027.
+4. **A short phone doesn't say which house it's in.** At 375 by 600 the roof and the masthead's
+   number are both hidden, and Houses doesn't list a far house until it's played in.
+5. **No key glows in high contrast** (forced colors). With COLD in house 1 and the 1960s' C
+   selected, O should, but looks like every other key.
+6. **Mute doesn't stop the tune that's playing.** Pressed as the house lights up, it rang on for
+   about three seconds.
+7. **Enter after a winning word hides the celebration,** since it counts as a tap on the peg. Type
+   BEAT and Enter in house 1, and the star and Next house are gone until Done is pressed.
