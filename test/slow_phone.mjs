@@ -53,3 +53,12 @@ test("a double tap on a letter gives two letters", async t => {
   await phone.settle()
   assert.match(await phone.walls(), /^BOO_ /)
 })
+
+test("a double tap on the letter that lights the house stays in that house", async t => {
+  const phone = await openPhone(t)
+  await typeIn(phone, 1, "pla")
+  await phone.slowDown(20)
+  await phone.doubleTap("N")
+  await phone.settle()
+  assert.equal(await phone.walls(), "PLAN PAN NAP NAPS SNAPS")
+})

@@ -97,8 +97,17 @@ class Phone {
 
   async type(word) {
     for (const key of word) {
-      for (const type of ["keyDown", "keyUp"]) await this.send("Input.dispatchKeyEvent", { type, key })
+      await this.send("Input.dispatchKeyEvent", { type: "keyDown", key, text: key })
+      await this.send("Input.dispatchKeyEvent", { type: "keyUp", key })
     }
+  }
+
+  // This is what the browser does once its settings block a site's storage.
+  blockStorage() {
+    const source = `for (const area of ["localStorage", "sessionStorage"]) {
+      Object.defineProperty(window, area, { get() { throw new DOMException("", "SecurityError") } })
+    }`
+    return this.send("Page.addScriptToEvaluateOnNewDocument", { source })
   }
 
   slowDown(rate) {
