@@ -1,6 +1,7 @@
 import widgets/toasts
 import widgets/tooltips
 import ./art/sky { Sky }
+import ./double_taps
 import ./house { House }
 import ./keys
 import ./masthead { Masthead }
@@ -8,7 +9,7 @@ import ./play
 import ./workbench { Workbench }
 
 view Page() {
-  <main on.keydown={keys.press(event)}>
+  <main on.mount={double_taps.watch()} on.keydown={keys.press(event)}>
     <Sky is_lit={play.is_lit}/>
     <Masthead/>
     <House/>
