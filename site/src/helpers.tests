@@ -62,6 +62,15 @@ pub fn lane_awards(tab: BrowserTab) -> List<Text> {
   awards
 }
 
+pub type Panel = tray | tray_with_done | celebration
+
+// What the workbench shows under its advice.
+pub fn panel(tab: BrowserTab) -> Panel {
+  has_tray = tab.count(css(".tray")) == 1
+  expect tab.is_visible("Next house") != has_tray
+  if not has_tray { :celebration } else if tab.is_visible("Done") { :tray_with_done } else { :tray }
+}
+
 pub fn celebrated_star(tab: BrowserTab) -> Text? {
   tab.texts(css(".celebration .star-label")).first()
 }

@@ -1,0 +1,64 @@
+import test_tabs { BrowserTab, css, open_tab }
+import ./helpers {
+  celebrated_star, lane_awards, open_on_phone, panel, selected, spell, spell_on_tray, walls,
+}
+
+with test_tabs
+
+fn after_tapping(letters: Str) -> BrowserTab {
+  tab = open_on_phone(1, 375, height: 600)
+  spell_on_tray(tab, letters)
+  tab
+}
+
+test "a word that lights the house on the way can be tapped out to its end" {
+  set_time_limit(120s)
+  tab = after_tapping("SEATB")
+  expect walls(tab) == "BEAT BAT TAB TABS STABS" and tab.count(css(".room.lit")) == 5
+  expect panel(tab) == :tray_with_done and selected(tab) == "1950s, letter 2: E"
+  spell_on_tray(tab, "EAM")
+  expect walls(tab) == "BEAM BAM MAB MABS SMABS" and tab.address() == "/?house=1"
+  expect lane_awards(tab) == ["★ Gold star"]
+  tab.tap("Undo")
+  expect walls(tab) == "BEAT BAT TAB TABS STABS"
+}
+
+test "the celebration waits for a tapped word's last letter" {
+  set_time_limit(120s)
+  tab = after_tapping("SLOT")
+  for letter in ["P", "L"] {
+    tab.tap(letter)
+    expect walls(tab).starts_with("PLOT") and panel(tab) == :tray_with_done
+  }
+
+  tab.tap("A")
+  expect panel(tab) == :tray
+  tab.tap("N")
+  expect walls(tab) == "PLAN PAN NAP NAPS SNAPS" and celebrated_star(tab) == "★ Gold star"
+}
+
+test "a star that's earned partway is celebrated after Done, the last letter or a reload" {
+  set_time_limit(120s)
+  tab = after_tapping("SEATB")
+  expect panel(tab) == :tray_with_done
+  match each("Done", "the last letter", "a reload") {
+    "Done" => tab.tap("Done")
+    "a reload" => tab.reload()
+    else => spell_on_tray(tab, "EAT")
+  }
+
+  expect celebrated_star(tab) == "★ Gold star"
+}
+
+test "a typed letter or a tapped repair that lights the house is celebrated at once" {
+  set_time_limit(120s)
+  tab = open_on_phone(1, 375, height: 600)
+  if each(true, false) {
+    spell(tab, "seatb")
+  } else {
+    spell_on_tray(tab, "BEAM")
+    for target in ["1960s, letter 3: M", "T"] { tab.tap(target) }
+  }
+
+  expect panel(tab) == :celebration
+}
