@@ -1,7 +1,10 @@
+import json
+import random
 import test_tabs { BrowserTab, css, open_tab }
 import ./helpers {
-  celebrated_star, lane_awards, open_on_phone, panel, selected, spell, spell_on_tray, walls,
+  celebrated_star, lane_awards, open_on_phone, panel, pick, selected, spell, spell_on_tray, walls,
 }
+import ./progress { Progress }
 
 with test_tabs
 
@@ -61,4 +64,37 @@ test "a typed letter or a tapped repair that lights the house is celebrated at o
   }
 
   expect panel(tab) == :celebration
+}
+
+// Each of these houses is lit by its word with no repairs, which earns its star.
+test "whatever is tapped out over whatever, only the last letter takes the tray away" {
+  set_time_limit(120s)
+  (house, word) = each((1, "PLOT"), (2, "PAN"))
+  seed = each(1, 2, 3)
+  tab = open_tab("/?house={house}")
+  var rng = random.new(seed), has_won = false, lit_partway = 0, lit_at_end = 0
+  spell(tab, word.replace(word[seed - 1..seed], "x").lower_ascii())
+  for _ in 0..8 {
+    start = if rng.chance(0.7) { 0 } else { rng.below(word.size) }
+    pick(tab, 0, start)
+    for peg in start..word.size {
+      tab.click(if rng.chance(0.8) { word[peg..peg + 1] } else { "X" })
+      is_lit = walls(tab).starts_with(word)
+      if not is_lit {
+        expect panel(tab) == :tray
+      } else if peg < word.size - 1 {
+        expect panel(tab) == :tray_with_done
+        lit_partway += 1
+      } else {
+        expect panel(tab) == :celebration
+        lit_at_end += 1
+      }
+
+      has_won = has_won or is_lit
+      saved = json.decode<Progress>(tab.stored(:local, "progress") else panic("a move is saved"))
+      expect saved.visit(house).has_star() == has_won
+    }
+  }
+
+  expect lit_partway > 0 and lit_at_end > 0
 }
