@@ -141,6 +141,7 @@ test "after a win, the bulb gives up on a word that can't earn the star" with te
   expect selected(tab) == "1950s, letter 1: B"
   tab.click("M")
   expect walls(tab) == "MEAT TEAM STEAM STEM STEMS" and repairs_left(tab) == 1
+  tab.click("Done")
   expect celebrated_star(tab) == "★ Silver star" and tab.is_disabled("Hint")
   expect lane_awards(tab) == ["★ Silver star", "1 hint"]
   expect shared_text(tab).starts_with("I lit Kettle End with no repairs and 1 hint.")
@@ -198,7 +199,8 @@ test "a short phone shows the whole game while hints lead to the star" with test
   expect hint_count(tab) == "2 hints" and tab.is_visible("Done") and tab.count(css(".key")) == 27
   expect_whole_game_in_view(tab, 375, 600)
   spell_on_tray(tab, "BEA")
-  expect walls(tab) == "BEAT BAT TAB TABS STABS"
+  expect walls(tab) == "BEAT BAT TAB TABS STABS" and tab.is_visible("Done")
+  tab.tap("T")
   expect celebrated_star(tab) == "★ Silver star" and hint_count(tab) == "2 hints"
   wait(1s)
   expect_whole_game_in_view(tab, 375, 600)

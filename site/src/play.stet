@@ -42,7 +42,7 @@ var last_refunds: List<Repair> = []
 // The last thing done was to put a letter on the first wall's last peg.
 var has_just_wrapped = false
 
-// A peg of the lit house has been tapped or hinted at, so the tray replaces the celebration.
+// The tray shows over a lit house, since a peg was tapped or hinted at, or a word isn't finished.
 pub var is_reworking = false
 
 // It's shown in place of the usual advice, until the player's next move.
@@ -145,6 +145,13 @@ pub fn write(letter: Letter) {
   } else if @selected.room == 0 {
     move(:right)
   }
+}
+
+// A first word can light the house before it's finished, so only its last letter ends the tray.
+pub fn write_from_tray(letter: Letter) {
+  spot = @selected
+  write(letter)
+  if spot.room == 0 { @is_reworking = @is_lit and spot != last_peg() }
 }
 
 pub fn erase() {

@@ -79,7 +79,7 @@ view Key(letter: Letter, is_helpful: Bool) {
     class="plain key"
     class.helpful={is_helpful}
     aria-description={if is_helpful { "Makes a word" }}
-    on.click={play.write(letter)}
+    on.click={play.write_from_tray(letter)}
   >
     "{Char(letter)}"
   </button>
