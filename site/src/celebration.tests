@@ -98,3 +98,20 @@ test "whatever is tapped out over whatever, only the last letter takes the tray 
 
   expect lit_partway > 0 and lit_at_end > 0
 }
+
+test "Enter after a winning word leaves the celebration, and still presses other buttons" {
+  set_time_limit(120s)
+  tab = open_tab("/")
+  spell(tab, "beat")
+  for _ in 0..2 {
+    tab.press("enter")
+    expect celebrated_star(tab) == "★ Gold star" and walls(tab) == "BEAT BAT TAB TABS STABS"
+  }
+
+  tab.press("space")
+  expect panel(tab) == :tray_with_done
+  tab.press_in("Done", "enter")
+  expect panel(tab) == :celebration
+  tab.press_in("Next house", "enter")
+  expect tab.address() == "/?house=2"
+}
