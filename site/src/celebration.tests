@@ -115,3 +115,28 @@ test "Enter after a winning word leaves the celebration, and still presses other
   tab.press_in("Next house", "enter")
   expect tab.address() == "/?house=2"
 }
+
+test "however the celebration came, a key that isn't the game's changes nothing" {
+  set_time_limit(120s)
+  tab = open_tab("/")
+  ways: List<List<Text>> = [
+    ["b", "e", "a", "t"],
+    ["s", "e", "a", "t", "b"],
+    ["p", "o", "e", "t", "down", "right", "o"],
+    ["p", "l", "o", "t", "x", "ctrl+z"],
+    ["p", "l", "o", "t", "down", "down"],
+  ]
+  for key in ways[each(0..ways.size)] { tab.press(key) }
+  expect panel(tab) == :celebration
+  (screen, peg) = (tab.screen(), selected(tab))
+  for key in ["enter", "shift+enter", "ctrl+enter", "alt+enter", "escape", "7", "."] {
+    tab.press(key)
+    expect tab.screen() == screen and selected(tab) == peg
+  }
+}
+
+test "after a winning word and Enter, Erase still takes down its last letter" {
+  tab = open_tab("/")
+  for key in ["b", "e", "a", "t", "enter", "backspace"] { tab.press(key) }
+  expect walls(tab).starts_with("BEA_")
+}
