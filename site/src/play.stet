@@ -52,6 +52,7 @@ pub live message =
   @notice?.text else advice.next_step(@game, @selected, @puzzle.par, @visit.has_star())
 
 pub live is_lit = @game.sign.is_lit()
+pub live is_celebrating = @is_lit and not @is_reworking
 pub live has_star = earns_star(@game.sign, @puzzle.par)
 pub live has_hint = not (@is_lit and @visit.has_star())
 pub live can_undo = @steps.can_undo()

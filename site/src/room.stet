@@ -30,6 +30,11 @@ pub fn peg_id(spot: Spot) -> HtmlName { "peg-{spot.room}-{spot.peg}" }
 view PegButton(spot: Spot, peg: Peg, paint: Paint) {
   live is_selected = play.selected == spot
 
+  // Other word games teach people to end a word with Enter, perhaps with Shift still held.
+  fn keep_celebration(event: KeyEvent) {
+    if event.key == "Enter" and @is_selected and play.is_celebrating { event.prevent_default() }
+  }
+
   <button
     id={peg_id(spot)}
     class="plain peg"
@@ -38,6 +43,7 @@ view PegButton(spot: Spot, peg: Peg, paint: Paint) {
     aria-pressed={@is_selected}
     tabindex={if @is_selected { 0 } else { -1 }}
     on.click={play.tap_peg(spot)}
+    on.keydown={keep_celebration(event)}
   >
     <svg viewBox="0 0 62 74" aria-hidden="true">
       if peg.letter() is some(letter) {

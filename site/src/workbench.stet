@@ -20,7 +20,7 @@ pub view Workbench() {
     </div>
     <RefundNotice/>
     <p class="advice" class.notice={play.notice is not none} role="status">{play.message}</p>
-    if play.is_lit and not play.is_reworking { <Celebration/> } else { <LetterTray/> }
+    if play.is_celebrating { <Celebration/> } else { <LetterTray/> }
   </section>
 }
 
