@@ -73,13 +73,16 @@ test "whatever is tapped out over whatever, only the last letter takes the tray 
   seed = each(1, 2, 3)
   tab = open_tab("/?house={house}")
   var rng = random.new(seed), has_won = false, lit_partway = 0, lit_at_end = 0
-  spell(tab, word.replace(word[seed - 1..seed], "x").lower_ascii())
+  var wall: Text = word.replace(word[seed - 1..seed], "X")
+  spell(tab, wall.lower_ascii())
   for _ in 0..8 {
     start = if rng.chance(0.7) { 0 } else { rng.below(word.size) }
     pick(tab, 0, start)
     for peg in start..word.size {
-      tab.click(if rng.chance(0.8) { word[peg..peg + 1] } else { "X" })
-      is_lit = walls(tab).starts_with(word)
+      letter = if rng.chance(0.8) { word[peg..peg + 1] } else { "X" }
+      tab.click(letter)
+      wall = "{wall[..peg]}{letter}{wall[peg + 1..]}"
+      is_lit = wall == word
       if not is_lit {
         expect panel(tab) == :tray
       } else if peg < word.size - 1 {
@@ -96,7 +99,7 @@ test "whatever is tapped out over whatever, only the last letter takes the tray 
     }
   }
 
-  expect lit_partway > 0 and lit_at_end > 0
+  expect walls(tab).starts_with(wall) and lit_partway > 0 and lit_at_end > 0
 }
 
 test "Enter after a winning word leaves the celebration, and still presses other buttons" {
