@@ -2,7 +2,7 @@ import random
 import test_tabs { BrowserTab, css, open_tab, wait }
 import ./accident { Letter }
 import ./game { Game }
-import ./helpers { lit_rooms, pick, refund_notice, repair, repairs_left, spell, walls }
+import ./helpers { hint_count, lit_rooms, pick, refund_notice, repair, repairs_left, spell, walls }
 import ./sign { Spot }
 import ./street { house_at }
 
@@ -52,6 +52,19 @@ test "the address chooses the house, and a bad one gives the last house played" 
     expect tab.texts(css(".roof text")) == ["No. 2", "The Nook"]
     expect walls(tab) == "PAN SPAN SPA SPAS SAPS"
   }
+}
+
+test "a hint or a choice in Houses makes a house the last played, and an address doesn't" {
+  set_time_limit(120s)
+  tab = open_tab("/?house=500")
+  tab.click("Hint")
+  tab.visit("/")
+  expect tab.is_visible("No. 500") and hint_count(tab) == "1 hint"
+  for address in ["/?house=13", "/"] { tab.visit(address) }
+  expect tab.is_visible("No. 500")
+  for target in ["Houses", css("#house-7")] { tab.click(target) }
+  tab.visit("/")
+  expect tab.is_visible("No. 7")
 }
 
 // A new word list can lower a house's allowance.
