@@ -67,6 +67,42 @@ test "a hint or a choice in Houses makes a house the last played, and an address
   expect tab.is_visible("No. 7")
 }
 
+fn house_at_top(tab: BrowserTab) -> Text {
+  tab.visit("/")
+  tab.texts(css(".roof text"))[0]
+}
+
+// Another tab plays in house 7 before each press, so every press that counts has to say so itself.
+test "every way of playing in a house or going to it makes it the last played, and no other press" {
+  set_time_limit(120s)
+  (tab, elsewhere, newcomer) = (open_tab("/?house=500"), open_tab("/?house=7"), open_tab("/"))
+  presses: List<(List<Text>, Int)> = [
+    (["Hint", "Hint"], 500),
+    ([css("#peg-1-0"), "Mute", "How to play", "Close"], 7),
+    (["Hint", "Q", "Erase", "Undo", "Redo", "Start over"], 500),
+    (["Houses", "Remove No. 500", "Close"], 7),
+    (["Hint"], 500),
+    (["Houses"], 7),
+    ([css("#house-1"), "B", "E", "A", "T"], 1),
+    ([css("#peg-0-0"), "Done"], 7),
+    (["Next house"], 2),
+  ]
+  for (targets, house) in presses {
+    for target in targets {
+      elsewhere.press("x")
+      tab.click(target)
+      expect (target, house_at_top(newcomer)) == (target, "No. {house}")
+    }
+  }
+}
+
+test "an address doesn't make its house the last played, even if it opens lit and saves its win" {
+  tab = open_tab("/")
+  tab.store(:local, "progress", `{"last_house":7,"visits":[[2,{"walls":["PAN"]}]]}`)
+  tab.visit("/?house=2")
+  expect tab.is_visible("★ Gold star") and house_at_top(tab) == "No. 7"
+}
+
 // A new word list can lower a house's allowance.
 test "a save with too many repairs keeps its word, and the oldest repairs that are allowed" {
   tab = open_tab("/")
