@@ -191,18 +191,16 @@ pub fn ask_for_hint() {
   @notice = Notice { text: advice.explain_hint(hint, @bulb.step(topic), aim, @game), topic }
 
   // This comes last, since saving can bring in another tab's walls, which take the hint away.
-  if is_new { count_hint() } else if @visit.is_removed { rejoin_lane() }
+  save_hint(is_new)
 }
 
-fn rejoin_lane() {
+// A new step is added to the newest saved count, which another tab may have raised or stopped.
+fn save_hint(is_new: Bool) {
   played = @number
-  @saved.change(it => it.join_lane(played))
-}
-
-// It's added to the newest saved count, which another tab may have raised or stopped.
-fn count_hint() {
-  played = @number
-  @saved.change(it => it.count_hint(played))
+  @saved.change(it => {
+    it.last_house = played
+    if is_new { it.count_hint(played) } else { it.join_lane(played) }
+  })
 }
 
 pub fn start_over() {
@@ -255,11 +253,13 @@ fn after_change() {
   save()
 }
 
-// A new word list can light saved walls, or earn them a star, before any move is made.
+// A new word list can light saved walls, or earn them a star, before any move is made. That isn't
+// playing, so it leaves the last house alone.
 task save_win_on_opening {
   run while @visit.lacks_win(@game.sign, @puzzle.par)
 
-  save()
+  (opened, sign, par) = (@number, @game.sign, @puzzle.par)
+  @saved.change(it => it.record(opened, sign, par))
 }
 
 fn save() {
