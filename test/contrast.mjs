@@ -39,3 +39,14 @@ test("the warning that nothing can be saved has a readable Dismiss, which works"
   assert.ok(!(await phone.texts("button")).includes("Dismiss"))
   assert.match(await phone.walls(), /^BE__ /)
 })
+
+for (const [name, reach] of Object.entries(screens)) {
+  test(`in ${name}, every button's words have a contrast of 4.5 to 1`, async t => {
+    const phone = await openPhone(t)
+    await reach(phone)
+    await phone.settle()
+    const found = await phone.run(contrasts)
+    assert.ok(found.length > 0)
+    assert.deepEqual(found.filter(([, contrast]) => contrast < 4.5), [])
+  })
+}
