@@ -29,8 +29,9 @@ main {
   isolation: isolate;
 }
 
-button:not(.plain, .ghost, .primary) { background: #3b3e6e; }
-button:not(.plain, .ghost, .primary):hover { background: #4a4e88; }
+/* Stet's own notices are light, and their buttons have dark letters. */
+button:not(.plain, .ghost, .primary, :where(#notices *)) { background: #3b3e6e; }
+button:not(.plain, .ghost, .primary, :where(#notices *)):hover { background: #4a4e88; }
 button.ghost { color: #d9d7f2; }
 
 h2 { font-family: var(--font-heading); }
