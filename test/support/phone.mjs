@@ -19,6 +19,9 @@ const server = createServer(async (request, response) => {
 })
 await once(server.listen(0, "127.0.0.1"), "listening")
 
+// So the script ends, and fails, if Chromium does.
+server.unref()
+
 const profile = await mkdtemp(join(tmpdir(), "phone-"))
 const chromium = spawn(
   process.env.CHROME_PATH || process.env.CHROME || "chromium",
@@ -28,7 +31,6 @@ const chromium = spawn(
 
 after(async () => {
   await Promise.all([once(chromium, "exit"), send("Browser.close")])
-  server.close()
   await rm(profile, { recursive: true, maxRetries: 10 })
 })
 
