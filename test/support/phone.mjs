@@ -1,5 +1,5 @@
 // A 375 by 600 touch screen in Chromium, showing the built site. It's for what a page test can't do,
-// which is to slow the processor, block the storage and read colors.
+// which is to slow the processor, block the storage or the clipboard, and read colors.
 import { spawn } from "node:child_process"
 import { once } from "node:events"
 import { mkdtemp, readFile, rm } from "node:fs/promises"
@@ -109,6 +109,12 @@ class Phone {
     const source = `for (const area of ["localStorage", "sessionStorage"]) {
       Object.defineProperty(window, area, { get() { throw new DOMException("", "SecurityError") } })
     }`
+    return this.send("Page.addScriptToEvaluateOnNewDocument", { source })
+  }
+
+  // This is what the browser does once its settings deny a site the clipboard.
+  blockClipboard() {
+    const source = `navigator.clipboard.writeText = () => Promise.reject(new DOMException("", "NotAllowedError"))`
     return this.send("Page.addScriptToEvaluateOnNewDocument", { source })
   }
 

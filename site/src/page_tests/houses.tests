@@ -1,0 +1,41 @@
+import test_tabs { BrowserTab, css, open_tab }
+import ../helpers { celebrated_star, message, repair, spell, walls }
+
+with test_tabs
+
+fn lane_after_first_twelve(tab: BrowserTab) -> List<Text> {
+  tab.click("Houses")
+  numbers = tab.texts(css(".plot text"))
+  tab.click("Close")
+  numbers[12..]
+}
+
+test "a refused press isn't playing in a house, but Erase on a bare first peg is" {
+  set_time_limit(120s)
+  tab = open_tab("/?house=500")
+  bare = walls(tab)
+  repair(tab, 1, 0, "a")
+  expect message(tab).starts_with("There's no letter here to repair yet.")
+  tab.click("Erase")
+  expect message(tab).starts_with("This letter has no repair to take back.")
+  expect lane_after_first_twelve(tab).is_empty()
+  tab.visit("/")
+  expect tab.is_visible("No. 1")
+
+  tab.visit("/?house=500")
+  tab.click("Erase")
+  expect walls(tab) == bare and tab.is_disabled("Undo")
+  expect lane_after_first_twelve(tab) == ["500"]
+  tab.visit("/")
+  expect tab.is_visible("No. 500")
+}
+
+test "after the last house, Next house opens the first" {
+  set_time_limit(120s)
+  tab = open_tab("/?house=99999")
+  spell(tab, "add")
+  expect walls(tab) == "ADD ADDS ADDS DADS ADS" and celebrated_star(tab) == "★ Gold star"
+  tab.click("Next house")
+  expect tab.is_visible("No. 1") and tab.address() == "/?house=1"
+  expect lane_after_first_twelve(tab) == ["99999"]
+}
