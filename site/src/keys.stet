@@ -23,7 +23,7 @@ var listener = Listener()
 pub fn press(event: KeyEvent) {
   if letter_typed(event) is some(letter) {
     event.prevent_default()
-    play.write(letter)
+    play.type_letter(letter)
   } else {
     match @listener.press(event, commands) else return {
       :move(direction) => play.move(direction)

@@ -9,6 +9,7 @@ import ./cursor { Direction, moved }
 import ./game { Game }
 import ./hint { hint_for }
 import ./music_box
+import ./panel { Cause, Panel }
 import ./progress { Progress, earns_star }
 import ./refunds
 import ./sign { Repair, Spot }
@@ -42,8 +43,8 @@ var last_refunds: List<Repair> = []
 // The last thing done was to put a letter on the first wall's last peg.
 var has_just_wrapped = false
 
-// The tray shows over a lit house, since a peg was tapped or hinted at, or a word isn't finished.
-pub var is_reworking = false
+// Only `update_panel` changes it.
+pub var panel = Panel.tray.after(:loading, @game.sign, false)
 
 // It's shown in place of the usual advice, until the player's next move.
 pub var notice: Notice? = none
@@ -52,7 +53,6 @@ pub live message =
   @notice?.text else advice.next_step(@game, @selected, @puzzle.par, @visit.has_star())
 
 pub live is_lit = @game.sign.is_lit()
-pub live is_celebrating = @is_lit and not @is_reworking
 pub live has_star = earns_star(@game.sign, @puzzle.par)
 pub live has_hint = not (@is_lit and @visit.has_star())
 pub live can_undo = @steps.can_undo()
@@ -61,7 +61,7 @@ pub live can_redo = @steps.can_redo()
 // Every page test checks these after each event.
 tested claim @game.solution == @puzzle.fresh_game.solution
 tested claim @selected.peg < @game.sign.walls[@selected.room].pegs.size
-tested claim if @is_reworking { @is_lit }
+tested claim (@panel == :tray) == not @is_lit
 
 tested claim if @visit.is_removed {
   @game == @puzzle.fresh_game and not @can_undo and not @can_redo
@@ -85,7 +85,7 @@ fn load_game() {
   @game = saved_game()
   @steps.clear()
   refunds.clear()
-  stop_reworking()
+  update_panel(:loading)
   select(first_peg)
 }
 
@@ -123,10 +123,12 @@ fn select(spot: Spot) {
 
 pub fn tap_peg(spot: Spot) {
   select(spot)
-  @is_reworking = @is_lit
+  update_panel(:peg_tap)
 }
 
-pub fn stop_reworking() { @is_reworking = false }
+pub fn update_panel(cause: Cause, is_first_star: Bool = false) {
+  @panel = @panel.after(cause, @game.sign, is_first_star)
+}
 
 pub fn move(direction: Direction) { select(neighbor(direction)) }
 
@@ -136,10 +138,14 @@ fn neighbor(direction: Direction) -> Spot {
 
 fn last_peg() -> Spot { Spot { room: 0, peg: @game.sign.history.size - 1 } }
 
+pub fn type_letter(letter: Letter) { write(letter, :change) }
+
+pub fn tap_letter(letter: Letter) { write(letter, :tray_letter(@selected)) }
+
 // The selection goes round the first wall, so that one word can be typed over another. In a later
 // room it stays put, so that several letters can be tried on one peg.
-pub fn write(letter: Letter) {
-  put(@selected, letter)
+fn write(letter: Letter, cause: Cause) {
+  put(@selected, letter, cause)
   if @selected == last_peg() {
     select(first_peg)
     @has_just_wrapped = true
@@ -148,16 +154,9 @@ pub fn write(letter: Letter) {
   }
 }
 
-// A first word can light the house before it's finished, so only its last letter ends the tray.
-pub fn write_from_tray(letter: Letter) {
-  spot = @selected
-  write(letter)
-  if spot.room == 0 { @is_reworking = @is_lit and spot != last_peg() }
-}
-
 pub fn erase() {
   if @has_just_wrapped {
-    put(last_peg(), none)
+    put(last_peg(), none, :change)
     return
   }
 
@@ -167,10 +166,10 @@ pub fn erase() {
     return
   }
 
-  put(if peg.found is none { neighbor(:left) } else { @selected }, none)
+  put(if peg.found is none { neighbor(:left) } else { @selected }, none, :change)
 }
 
-fn put(spot: Spot, letter: Letter?) {
+fn put(spot: Spot, letter: Letter?, cause: Cause) {
   before = snapshot()
   refunded = @game.put(spot, letter) catch refusal {
     @notice = Notice { text: advice.explain_refusal(refusal) }
@@ -178,7 +177,7 @@ fn put(spot: Spot, letter: Letter?) {
   }
 
   select(spot)
-  end_step(before, refunded)
+  end_step(before, refunded, cause)
 }
 
 pub fn ask_for_hint() {
@@ -187,7 +186,8 @@ pub fn ask_for_hint() {
   topic = topic_of(hint, @game.sign)
   is_showing = @notice is some(shown) and shown.topic == topic
   is_new = @bulb.press(topic, is_showing)
-  tap_peg(hint.spot())
+  select(hint.spot())
+  update_panel(:hint)
   @notice = Notice { text: advice.explain_hint(hint, @bulb.step(topic), aim, @game), topic }
 
   // This comes last, since saving can bring in another tab's walls, which take the hint away.
@@ -206,7 +206,7 @@ fn save_hint(is_new: Bool) {
 pub fn start_over() {
   before = snapshot()
   @game.start_over()
-  end_step(before, [])
+  end_step(before, [], :change)
   select(first_peg)
 }
 
@@ -214,7 +214,7 @@ fn snapshot() -> Snapshot {
   Snapshot { game: @game, selected: @selected, last_refunds: @last_refunds }
 }
 
-fn end_step(before: Snapshot, refunded: [Repair]) {
+fn end_step(before: Snapshot, refunded: [Repair], cause: Cause) {
   if @game != before.game {
     @steps.record(before)
     @last_refunds = refunded
@@ -222,7 +222,7 @@ fn end_step(before: Snapshot, refunded: [Repair]) {
 
   refunds.tell(refunded)
   music_box.play(tune_for(before.game.sign, @game.sign))
-  after_change()
+  after_change(cause)
 }
 
 pub fn undo() {
@@ -243,14 +243,15 @@ fn restore(step: Snapshot) {
   @game = step.game
   @last_refunds = step.last_refunds
   select(step.selected)
-  after_change()
+  after_change(:change)
 }
 
-fn after_change() {
+// The panel comes last, since saving can bring in another tab's walls.
+fn after_change(cause: Cause) {
   @notice = none
-  is_new_star = @has_star and not @visit.has_star()
-  if not @is_lit or is_new_star { stop_reworking() }
+  is_first_star = @has_star and not @visit.has_star()
   save()
+  update_panel(cause, is_first_star)
 }
 
 // A new word list can light saved walls, or earn them a star, before any move is made. That isn't

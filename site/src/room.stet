@@ -32,7 +32,9 @@ view PegButton(spot: Spot, peg: Peg, paint: Paint) {
 
   // Other word games teach people to end a word with Enter, perhaps with Shift still held.
   fn keep_celebration(event: KeyEvent) {
-    if event.key == "Enter" and @is_selected and play.is_celebrating { event.prevent_default() }
+    if event.key == "Enter" and @is_selected and play.panel == :celebration {
+      event.prevent_default()
+    }
   }
 
   <button

@@ -20,7 +20,7 @@ pub view Workbench() {
     </div>
     <RefundNotice/>
     <p class="advice" class.notice={play.notice is not none} role="status">{play.message}</p>
-    if play.is_celebrating { <Celebration/> } else { <LetterTray/> }
+    if play.panel == :celebration { <Celebration/> } else { <LetterTray/> }
   </section>
 }
 
@@ -57,8 +57,8 @@ view LetterTray() {
         if row == key_rows.last() {
           // Its place is kept, so that the keys don't move as the house lights up or goes dark.
           <div class="done">
-            if play.is_reworking {
-              <button on.click={play.stop_reworking()}>"Done"</button>
+            if play.panel == :tray_with_done {
+              <button on.click={play.update_panel(:done)}>"Done"</button>
             }
           </div>
         }
@@ -79,7 +79,7 @@ view Key(letter: Letter, is_helpful: Bool) {
     class="plain key"
     class.helpful={is_helpful}
     aria-description={if is_helpful { "Makes a word" }}
-    on.click={play.write_from_tray(letter)}
+    on.click={play.tap_letter(letter)}
   >
     "{Char(letter)}"
   </button>

@@ -52,3 +52,10 @@ test "undoing Play again brings back the celebration, and redoing it the tray" {
   tab.press("ctrl+shift+z")
   expect walls(tab).starts_with("____ ") and panel(tab) == :tray
 }
+
+test "an unfinished word keeps the tray, even if saving it brings in another tab's lit walls" {
+  tab = open_tab("/")
+  tab.store(:local, "progress", `{"visits":[[1,{"walls":["PLAN"]}]]}`, is_heard: false)
+  tab.click("S")
+  expect walls(tab) == "PLAN PAN NAP NAPS SNAPS" and panel(tab) == :tray_with_done
+}
