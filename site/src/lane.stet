@@ -4,6 +4,7 @@ import locale
 import time
 import ./advice
 import ./play
+import ./play/saves
 import ./progress { Visit, is_removable }
 import ./street { HouseNumber, house_at, house_of_the_day, last_number, numbered_house }
 import ./controls { StarLabel, TitledDialog }
@@ -16,9 +17,9 @@ pub view Lane(on.close) {
 
   // The focus goes to the house that takes its place, or else to the last.
   fn remove(number: HouseNumber) {
-    place = play.progress.known_houses().find(number) else return
-    play.remove_house(number)
-    remaining = play.progress.known_houses()
+    place = saves.progress.known_houses().find(number) else return
+    saves.remove_house(number)
+    remaining = saves.progress.known_houses()
     Window.focus(plot_id(remaining[min(place, remaining.size - 1)]))
   }
 
@@ -35,8 +36,8 @@ pub view Lane(on.close) {
       </button>
     </div>
     <div class="plots">
-      for number in play.progress.known_houses() {
-        visit = play.progress.visit(number)
+      for number in saves.progress.known_houses() {
+        visit = saves.progress.visit(number)
         if is_removable(number) {
           <div class="far-plot">
             <Plot number={number} visit={visit} on.choose={go_to(number)}/>

@@ -1,6 +1,5 @@
 // The state of the page, and everything that the player can do to it.
 import router
-import storage
 import extra/undo { History }
 import ./accident { Letter }
 import ./advice
@@ -10,7 +9,8 @@ import ./game { Game }
 import ./hint { hint_for }
 import ./music_box
 import ./panel { Cause, Panel }
-import ./progress { Progress, earns_star }
+import ./play/saves
+import ./progress { earns_star }
 import ./refunds
 import ./sign { Repair, Spot }
 import ./street { HouseNumber, house_at }
@@ -24,13 +24,10 @@ data Snapshot { game: Game, selected: Spot, last_refunds: List<Repair> }
 // It has a topic if it's a hint.
 pub data Notice { text: Text, topic: Topic? = none }
 
-live saved = storage.slot("progress", Progress {}, on.outside_change: follow_other_tab())
-pub live progress = @saved.value
-
-pub var number: HouseNumber = number_in_address() else @progress.last_house
+pub var number: HouseNumber = number_in_address() else saves.progress.last_house
 pub live house = house_at(@number)
 pub live puzzle = @house.puzzle()
-pub live visit = @progress.visit(@number)
+pub live visit = saves.progress.visit(@number)
 
 pub var game = saved_game()
 pub var selected = first_peg
@@ -96,13 +93,11 @@ pub fn open_house(chosen: HouseNumber) {
     load_game()
   }
 
-  @saved.change(it => it.last_house = chosen)
+  saves.set_last_house(chosen)
   router.replace("?house={chosen}")
 }
 
 pub fn open_next_house() { open_house(HouseNumber.of(@number + 1) else 1) }
-
-pub fn remove_house(chosen: HouseNumber) { @saved.change(it => it.remove(chosen)) }
 
 // The walls may have been bare already, so they can't tell that this tab or another has removed it.
 task start_afresh_on_removal {
@@ -111,7 +106,7 @@ task start_afresh_on_removal {
   load_game()
 }
 
-fn follow_other_tab() {
+pub fn follow_other_tab() {
   if saved_game() != @game { load_game() }
 }
 
@@ -191,16 +186,7 @@ pub fn ask_for_hint() {
   @notice = Notice { text: advice.explain_hint(hint, @bulb.step(topic), aim, @game), topic }
 
   // This comes last, since saving can bring in another tab's walls, which take the hint away.
-  save_hint(is_new)
-}
-
-// A new step is added to the newest saved count, which another tab may have raised or stopped.
-fn save_hint(is_new: Bool) {
-  played = @number
-  @saved.change(it => {
-    it.last_house = played
-    if is_new { it.count_hint(played) } else { it.join_lane(played) }
-  })
+  saves.record_hint(@number, is_new)
 }
 
 pub fn start_over() {
@@ -250,23 +236,13 @@ fn restore(step: Snapshot) {
 fn after_change(cause: Cause) {
   @notice = none
   is_first_star = @has_star and not @visit.has_star()
-  save()
+  saves.record_move(@number, @game.sign, @puzzle.par)
   update_panel(cause, is_first_star)
 }
 
-// A new word list can light saved walls, or earn them a star, before any move is made. That isn't
-// playing, so it leaves the last house alone.
+// A new word list can light saved walls, or earn them a star, before any move is made.
 task save_win_on_opening {
   run while @visit.lacks_win(@game.sign, @puzzle.par)
 
-  (opened, sign, par) = (@number, @game.sign, @puzzle.par)
-  @saved.change(it => it.record(opened, sign, par))
-}
-
-fn save() {
-  (played, sign, par) = (@number, @game.sign, @puzzle.par)
-  @saved.change(it => {
-    it.last_house = played
-    it.record(played, sign, par)
-  })
+  saves.record_win_on_opening(@number, @game.sign, @puzzle.par)
 }
