@@ -2,6 +2,7 @@
 import ./art/roof { Roof }
 import ./between { Between }
 import ./play
+import ./play/selection
 import ./room { Nursery }
 import ./threads { paints }
 
@@ -10,7 +11,7 @@ const ripple_ms_per_room = 110
 pub view House() {
   live sign = play.game.sign
   live wall_paints = paints(@sign.history)
-  live traced = @wall_paints[play.selected.room][play.selected.peg]
+  live traced = @wall_paints[selection.spot.room][selection.spot.peg]
 
   <div class="house" class.lit={play.is_lit}>
     <Roof name={play.house.name} number={play.number} is_lit={play.is_lit}/>
@@ -18,7 +19,7 @@ pub view House() {
       for room, wall in @sign.walls key room {
         <div
           class="floor"
-          style.--ripple="{max(room - play.selected.room, 0) * ripple_ms_per_room}ms"
+          style.--ripple="{max(room - selection.spot.room, 0) * ripple_ms_per_room}ms"
         >
           <Nursery room={room} wall={wall} paints={@wall_paints[room]}/>
           if @sign.history.accidents.get(room) is some(accident) {

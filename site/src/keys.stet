@@ -3,6 +3,9 @@ import widgets/shortcuts { Command, Listener }
 import ./accident { Letter }
 import ./cursor { Direction }
 import ./play
+import ./play/hints
+import ./play/selection
+import ./play/undo_history
 import ./room { peg_id }
 
 pub type Action = move(Direction) | erase | hint | undo | redo
@@ -26,15 +29,15 @@ pub fn press(event: KeyEvent) {
     play.type_letter(letter)
   } else {
     match @listener.press(event, commands) else return {
-      :move(direction) => play.move(direction)
+      :move(direction) => selection.move(direction)
       :erase => play.erase()
-      :hint => play.ask_for_hint()
-      :undo => play.undo()
-      :redo => play.redo()
+      :hint => hints.ask()
+      :undo => undo_history.undo()
+      :redo => undo_history.redo()
     }
   }
 
-  Window.focus(peg_id(play.selected))
+  Window.focus(peg_id(selection.spot))
 }
 
 fn letter_typed(event: KeyEvent) -> Letter? {

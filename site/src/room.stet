@@ -3,6 +3,7 @@ import icons { Icon }
 import ./art/interior { Interior }
 import ./decade { decade_of }
 import ./play
+import ./play/selection
 import ./sign { Room, Spot }
 import ./threads { Paint }
 import ./wall { Peg, Wall }
@@ -28,7 +29,7 @@ pub view Nursery(room: Room, wall: Wall, paints: [Paint]) {
 pub fn peg_id(spot: Spot) -> HtmlName { "peg-{spot.room}-{spot.peg}" }
 
 view PegButton(spot: Spot, peg: Peg, paint: Paint) {
-  live is_selected = play.selected == spot
+  live is_selected = selection.spot == spot
 
   // Other word games teach people to end a word with Enter, perhaps with Shift still held.
   fn keep_celebration(event: KeyEvent) {

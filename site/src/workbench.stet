@@ -4,6 +4,10 @@ import ./accident { Letter }
 import ./advice
 import ./celebration { Celebration }
 import ./play
+import ./play/hints
+import ./play/notice
+import ./play/selection
+import ./play/undo_history
 import ./controls { Tool }
 import ./refunds { RefundNotice }
 
@@ -14,12 +18,22 @@ pub view Workbench() {
     <div class="tools">
       <Repairs left={play.game.repairs_left()} allowance={play.game.allowance()}/>
       <HintButton/>
-      <Tool label="Undo" icon={icons.undo_2} disabled={not play.can_undo} on.click={play.undo()}/>
-      <Tool label="Redo" icon={icons.redo_2} disabled={not play.can_redo} on.click={play.redo()}/>
+      <Tool
+        label="Undo"
+        icon={icons.undo_2}
+        disabled={not undo_history.can_undo}
+        on.click={undo_history.undo()}
+      />
+      <Tool
+        label="Redo"
+        icon={icons.redo_2}
+        disabled={not undo_history.can_redo}
+        on.click={undo_history.redo()}
+      />
       <Tool label="Start over" icon={icons.paint_roller} on.click={play.start_over()}/>
     </div>
     <RefundNotice/>
-    <p class="advice" class.notice={play.notice is not none} role="status">{play.message}</p>
+    <p class="advice" class.notice={notice.shown is not none} role="status">{play.message}</p>
     if play.panel == :celebration { <Celebration/> } else { <LetterTray/> }
   </section>
 }
@@ -30,8 +44,8 @@ view HintButton() {
       label="Hint"
       icon={icons.lightbulb}
       warning={if play.visit.can_still_earn_gold() { advice.hint_costs_gold } else { none }}
-      disabled={not play.has_hint}
-      on.click={play.ask_for_hint()}
+      disabled={not hints.has_hint}
+      on.click={hints.ask()}
     />
     if play.visit.hints > 0 {
       <span class="hints">{advice.count_hints(play.visit.hints)}</span>
@@ -49,7 +63,7 @@ view Repairs(left: Int, allowance: Int) {
 }
 
 view LetterTray() {
-  live helpful = play.game.helpful_letters(play.selected)
+  live helpful = play.game.helpful_letters(selection.spot)
 
   <div class="tray" role="group" aria-label="Letters">
     for row in key_rows {
