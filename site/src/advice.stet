@@ -1,11 +1,12 @@
 // What the page tells the player.
 import ./decade { Decade, decade_of }
 import ./game { Game, Refusal }
-import ./hint { Aim, Hint }
+import ./hint { Hint }
 import ./sign { Repair, Spot }
+import ./street { Aim }
 
 // `has_star` says whether this house's star has been earned, in this game or an earlier one.
-pub fn next_step(game: Game, selected: Spot, par: Int, has_star: Bool) -> Text {
+pub fn for_game(game: Game, selected: Spot, par: Int, has_star: Bool) -> Text {
   walls = game.sign.walls
   room = walls.find_where(wall => not wall.is_lit())
     else return praise(game.sign.repair_count(), par, has_star)

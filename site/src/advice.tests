@@ -10,8 +10,8 @@ test praise {
 test "the advice names the oldest dark room, and only offers a repair if one is left" {
   game = house_at(1).puzzle().fresh_game
   selected = Spot { room: 1, peg: 0 }
-  expect next_step(game.resumed(["BOLD"]), selected, 0, false)
+  expect for_game(game.resumed(["BOLD"]), selected, 0, false)
     == "BLD isn't in the word list. Choose a new letter for the selected one, or pick another."
-  expect next_step(game.resumed(["BOLD", "BOY"]), selected, 0, false)
+  expect for_game(game.resumed(["BOLD", "BOY"]), selected, 0, false)
     == "SYOBS isn't in the word list. Change a repair, take one back, or try another first word."
 }

@@ -8,8 +8,8 @@ import ./play
 
 pub view Celebration() {
   <div class="celebration">
-    <h2 class.silver={play.has_star and play.visit.star() is some(:silver)}>
-      if play.has_star { "★ A perfect house! ★" } else { "Every light is on!" }
+    <h2 class.silver={play.is_perfect and play.visit.star() is some(:silver)}>
+      if play.is_perfect { "★ A perfect house! ★" } else { "Every light is on!" }
     </h2>
     if play.visit.star() is some(star) { <StarLabel star={star}/> }
     <p class="chain">{play.game.sign.texts().join(" › ")}</p>

@@ -5,9 +5,6 @@ import ./sign { Repair, Sign, Spot, room_count }
 import ./solver { Routes }
 import ./words
 
-// What the hints lead to.
-pub type Aim = light | star
-
 // `give_up` says that the player's first word can't work, and offers one that can.
 pub type Hint =
   | start_with(word: Text)

@@ -17,9 +17,9 @@ pub view Lane(on.close) {
 
   // The focus goes to the house that takes its place, or else to the last.
   fn remove(number: HouseNumber) {
-    place = saves.progress.known_houses().find(number) else return
+    place = saves.progress.lane().find(number) else return
     saves.remove_house(number)
-    remaining = saves.progress.known_houses()
+    remaining = saves.progress.lane()
     Window.focus(plot_id(remaining[min(place, remaining.size - 1)]))
   }
 
@@ -36,7 +36,7 @@ pub view Lane(on.close) {
       </button>
     </div>
     <div class="plots">
-      for number in saves.progress.known_houses() {
+      for number in saves.progress.lane() {
         visit = saves.progress.visit(number)
         if is_removable(number) {
           <div class="far-plot">

@@ -24,13 +24,15 @@ pub live visit = saves.progress.visit(@number)
 
 pub var game = saved_game()
 pub live is_lit = @game.sign.is_lit()
-pub live has_star = earns_star(@game.sign, @puzzle.par)
+
+// These walls earn the star. Whether any walls ever have is `@visit.has_star()`.
+pub live is_perfect = earns_star(@game.sign, @puzzle.par)
 
 // Only `update_panel` changes it.
 pub var panel = Panel.tray.after(:loading, @game.sign, false)
 
 pub live message =
-  notice.shown?.text else advice.next_step(@game, selection.spot, @puzzle.par, @visit.has_star())
+  notice.shown?.text else advice.for_game(@game, selection.spot, @puzzle.par, @visit.has_star())
 
 // Every page test checks these after each event.
 tested claim @game.solution == @puzzle.fresh_game.solution
@@ -45,7 +47,7 @@ tested claim if @is_lit {
   @visit.best is some(best) and best.repairs <= @game.sign.repair_count()
 }
 
-tested claim if @has_star { @visit.has_star() }
+tested claim if @is_perfect { @visit.has_star() }
 
 // A lit house offers its star just when the lane doesn't have it.
 tested claim if @is_lit and notice.shown is none {
@@ -156,7 +158,7 @@ fn finish_move(before: Snapshot, refunded: [Repair], cause: Cause) {
 
 // The panel comes last, since saving can bring in another tab's walls.
 fn after_change(cause: Cause) {
-  is_first_star = @has_star and not @visit.has_star()
+  is_first_star = @is_perfect and not @visit.has_star()
   saves.record_move(@number, @game.sign, @puzzle.par)
   update_panel(cause, is_first_star)
 }

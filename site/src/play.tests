@@ -277,7 +277,7 @@ test "after any moves, Undo returns to just before the last one, and Redo to jus
       past.push(before)
       redo_count += 1
     } else {
-      take_any_step(tab, edit rng)
+      press_anything(tab, edit rng)
       now = seen(tab)
       if now.0 != before.0 {
         past.push(before)
@@ -301,7 +301,7 @@ test "after any moves, Undo returns to just before the last one, and Redo to jus
   }
 }
 
-fn take_any_step(tab: BrowserTab, edit rng: random.Rng) {
+fn press_anything(tab: BrowserTab, edit rng: random.Rng) {
   match rng.below(8) {
     0 => tab.click("Start over")
     1 => pick(tab, rng.below(2), rng.below(3))

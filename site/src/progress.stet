@@ -1,8 +1,7 @@
 // What's remembered from one visit to the next.
 import json { Json }
-import ./hint { Aim }
 import ./sign { Sign }
-import ./street { HouseNumber, first_houses }
+import ./street { Aim, HouseNumber, first_houses }
 
 part proofs/progress
 
@@ -59,12 +58,12 @@ pub fn Progress.visit(self, number: HouseNumber) -> Visit { @visits.get(number) 
 pub fn is_removable(number: Int) -> Bool { number > first_houses.size }
 
 // The first houses, and then any others that have been played and not removed since.
-pub fn Progress.known_houses(self) -> List<HouseNumber> {
+pub fn Progress.lane(self) -> List<HouseNumber> {
   claim every house: HouseNumber {
     result.has(house) == (house <= 12 or (@visits.has(house) and not @visit(house).is_removed))
   }
 
-  claim result == [1, 2, 3, 4, 5, 6, 7, 8, 9, 10, 11, 12] + listed(@visits.entry_list())
+  claim result == [1, 2, 3, 4, 5, 6, 7, 8, 9, 10, 11, 12] + far_houses(@visits.entry_list())
 
   first = List.filled_by(first_houses.size, index => index + 1)
   others = @visits.filter_map((number, visit) => {
@@ -79,7 +78,7 @@ pub fn Progress.remove(edit self, number: HouseNumber) {
   claim keeps_counts_and_stars(old self, self)
 
   // It leaves the lane, and the others keep their order.
-  claim @known_houses() == (old self).known_houses().filter(house => house != number)
+  claim @lane() == (old self).lane().filter(house => house != number)
 
   // It loses only its walls, and no other house changes.
   spec before = (old self).visit(number)
@@ -98,15 +97,15 @@ pub fn Progress.remove(edit self, number: HouseNumber) {
   proof marking_keeps_order((old @visits).entry_list(), @visits.entry_list(), number)
   spec first: [Int] = [1, 2, 3, 4, 5, 6, 7, 8, 9, 10, 11, 12]
   proof filter_all(first, house => house != number)
-  proof filter_join(first, listed((old @visits).entry_list()), house => house != number)
-  prove @known_houses() == first + listed(@visits.entry_list())
-  prove (old self).known_houses() == first + listed((old @visits).entry_list())
+  proof filter_join(first, far_houses((old @visits).entry_list()), house => house != number)
+  prove @lane() == first + far_houses(@visits.entry_list())
+  prove (old self).lane() == first + far_houses((old @visits).entry_list())
 }
 
 // The house goes at the end of the lane, unless it was on it. No other comes, goes or moves.
 spec fn joins_lane(before: Progress, after: Progress, number: HouseNumber) -> Bool {
-  lane = before.known_houses()
-  after.known_houses() == if lane.has(number) { lane } else { lane + [number] }
+  lane = before.lane()
+  after.lane() == if lane.has(number) { lane } else { lane + [number] }
 }
 
 pub fn Progress.join_lane(edit self, number: HouseNumber) {
@@ -124,15 +123,17 @@ pub fn Progress.join_lane(edit self, number: HouseNumber) {
 
   // A key that's still there keeps its place, and a new one goes last.
   spec kept = @visits
-  prove listed(kept.entry_list()) == listed((old @visits).entry_list())
+  prove far_houses(kept.entry_list()) == far_houses((old @visits).entry_list())
   @visits[number] = visit
-  prove if kept.has(number) { listed(@visits.entry_list()) == listed(kept.entry_list()) } by {
+  prove if kept.has(number) {
+    far_houses(@visits.entry_list()) == far_houses(kept.entry_list())
+  } by {
     if kept.has(number) { editing_keeps_order(kept.entry_list(), @visits.entry_list()) }
   }
 
   prove if not kept.has(number) {
-    listed(@visits.entry_list())
-      == listed(kept.entry_list()) + if number > 12 { [number] } else { [] }
+    far_houses(@visits.entry_list())
+      == far_houses(kept.entry_list()) + if number > 12 { [number] } else { [] }
   }
 }
 

@@ -29,7 +29,7 @@ test "a win that meets a higher par earns its star, though it's no better than t
 
 test "the lane has the first houses, and then each real one that's been played" {
   visits = Map.of([500, 3, 0, -1, 100_000, 13, 12], number => (number, Visit {}))
-  expect Progress { visits }.known_houses() == [1, 2, 3, 4, 5, 6, 7, 8, 9, 10, 11, 12, 500, 13]
+  expect Progress { visits }.lane() == [1, 2, 3, 4, 5, 6, 7, 8, 9, 10, 11, 12, 500, 13]
 }
 
 test "hints are counted through a win, and until the star" {
@@ -41,21 +41,21 @@ test "hints are counted through a win, and until the star" {
   }
 }
 
-fn far_houses(progress: Progress) -> List<HouseNumber> { progress.known_houses()[12..] }
+fn after_first_twelve(progress: Progress) -> List<HouseNumber> { progress.lane()[12..] }
 
 test "a removed house leaves the lane in order, and a move or a hint puts it at the end" {
   var progress = Progress {}
   for number in [500, 13, 77, 900] { progress.record(number, ending_in("RAX"), 1) }
   progress.remove(500)
   progress.record(13, ending_in("BIT"), 1)
-  expect far_houses(progress) == [13, 77, 900] and progress.visit(500).walls.is_empty()
+  expect after_first_twelve(progress) == [13, 77, 900] and progress.visit(500).walls.is_empty()
   if each(true, false) {
     progress.record(500, ending_in("RAX"), 1)
   } else {
     progress.count_hint(500)
   }
 
-  expect far_houses(progress) == [13, 77, 900, 500]
+  expect after_first_twelve(progress) == [13, 77, 900, 500]
 }
 
 test "removing a house can't lose its star, or make it gold" {
@@ -86,6 +86,6 @@ test "the lane is a plain list of the houses played, through every save" (deeds:
     }
 
     progress = json.decode<Progress>(json.encode(progress))
-    expect far_houses(progress) == lane
+    expect after_first_twelve(progress) == lane
   }
 }

@@ -10,7 +10,7 @@ import ./street { house_at }
 with test_tabs
 
 // The numbers after the first twelve, with Houses open. Just those have Remove.
-fn listed(tab: BrowserTab) -> List<Text> {
+fn far_houses(tab: BrowserTab) -> List<Text> {
   numbers = tab.texts(css(".plot text"))
   expect numbers[..12] == List.filled_by(12, index => "{index + 1}")
   expect tab.count(css("button", text: "Remove")) == numbers.size - 12
@@ -20,7 +20,7 @@ fn listed(tab: BrowserTab) -> List<Text> {
 
 fn look_at_lane(tab: BrowserTab) -> List<Text> {
   tab.click("Houses")
-  numbers = listed(tab)
+  numbers = far_houses(tab)
   tab.click("Close")
   numbers
 }
@@ -55,9 +55,9 @@ test "Remove takes just that house off the lane, and the focus goes to the next"
   set_time_limit(120s)
   tab = after_playing([500, 13, 77])
   tab.click("Houses")
-  expect listed(tab) == ["500", "13", "77"]
+  expect far_houses(tab) == ["500", "13", "77"]
   tab.click("Remove No. 13")
-  expect listed(tab) == ["500", "77"] and tab.is_focused(css("#house-77"))
+  expect far_houses(tab) == ["500", "77"] and tab.is_focused(css("#house-77"))
   expect house_played(tab) == "No. 1"
   tab.reload()
   expect look_at_lane(tab) == ["500", "77"]
@@ -87,7 +87,7 @@ test "the keyboard removes the house that's being played, which starts afresh" {
   tab.click("Houses")
   tab.press_in(css("#house-500"), "tab")
   tab.press(each("enter", "space"))
-  expect listed(tab).is_empty() and tab.is_focused(css("#house-12"))
+  expect far_houses(tab).is_empty() and tab.is_focused(css("#house-12"))
   tab.press("escape")
   expect_afresh_in_500(tab)
   tab.reload()
@@ -125,7 +125,7 @@ test "Remove can be tapped on a short phone, and covers nothing" {
 
   expect not tab.overflows_horizontally(css("html, dialog, .plots"))
   tab.tap("Remove No. 500")
-  expect listed(tab) == ["13"] and tab.address() == "/?house=1"
+  expect far_houses(tab) == ["13"] and tab.address() == "/?house=1"
 }
 
 // Games from before Remove have these houses on the lane, whatever they've saved of them.
@@ -144,7 +144,7 @@ test "a double click removes one house, opens none and leaves Houses open" {
   tab = with_old_save(open_on_phone(1, width, height: height), numbers)
   tab.click("Houses")
   tab.double_click("Remove No. {removed}")
-  expect listed(tab) == numbers.filter(number => number != removed).map(number => "{number}")
+  expect far_houses(tab) == numbers.filter(number => number != removed).map(number => "{number}")
   expect tab.address() == "/?house=1"
 }
 
@@ -161,7 +161,9 @@ test "holding a key on Remove doesn't open the house that gets the focus" {
   }
 
   tab.key_up(key)
-  expect listed(tab) == ["13"] and tab.is_focused(css("#house-13")) and tab.address() == "/?house=1"
+  expect far_houses(tab) == ["13"]
+    and tab.is_focused(css("#house-13"))
+    and tab.address() == "/?house=1"
 }
 
 test "a house whose walls were bare already still loses its selection, Undo and Redo" {
@@ -236,7 +238,7 @@ test "typing in Houses plays nothing, after another tab removes the house that h
   tab.focus("Remove No. 500")
   tab.store(:local, "progress", `{"visits":[[500,{"is_removed":true}]]}`)
   spell(tab, "z")
-  expect listed(tab).is_empty()
+  expect far_houses(tab).is_empty()
 }
 
 test "a house can be removed when nothing can be saved" {

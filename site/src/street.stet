@@ -4,7 +4,6 @@ import random
 import time
 import ./accident { Accident }
 import ./game { Game }
-import ./hint { Aim }
 import ./sign { History, Sign, room_count }
 import ./solver { Routes, solve }
 import ./words
@@ -116,6 +115,9 @@ fn is_worth_playing(history: History) -> Bool {
 
 // `par` is the fewest repairs that can light the house with everyday words, as `best` does.
 pub data Puzzle { fresh_game: Game, par: Int, best: Sign, routes: Routes }
+
+// What the hints lead to.
+pub type Aim = light | star
 
 // The solution whose number of repairs and first word the hints go by.
 pub fn Puzzle.example(self, aim: Aim) -> read Sign {

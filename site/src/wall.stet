@@ -12,10 +12,6 @@ pub fn Peg.letter(self) -> Letter? {
 
 pub data Wall { pegs: List<Peg> }
 
-pub fn Wall.untouched(letters: [Letter?]) -> Wall {
-  Wall { pegs: letters.map(found => Peg { found }) }
-}
-
 pub fn Wall.found(self) -> List<Letter?> { @pegs.map(peg => peg.found) }
 
 pub fn Wall.letters(self) -> List<Letter?> { @pegs.map(peg => peg.letter()) }
