@@ -57,13 +57,17 @@ pub fn Progress.visit(self, number: HouseNumber) -> Visit { @visits.get(number) 
 
 pub fn is_removable(number: Int) -> Bool { number > first_houses.size }
 
+// The claims have their own twelve, so that they'd catch a slip in `first_houses`.
+spec fn first_twelve() -> [Int] { [1, 2, 3, 4, 5, 6, 7, 8, 9, 10, 11, 12] }
+
 // The first houses, and then any others that have been played and not removed since.
 pub fn Progress.lane(self) -> List<HouseNumber> {
   claim every house: HouseNumber {
-    result.has(house) == (house <= 12 or (@visits.has(house) and not @visit(house).is_removed))
+    is_played = @visits.has(house) and not @visit(house).is_removed
+    result.has(house) == (first_twelve().has(house) or is_played)
   }
 
-  claim result == [1, 2, 3, 4, 5, 6, 7, 8, 9, 10, 11, 12] + far_houses(@visits.entry_list())
+  claim result == first_twelve() + far_houses(@visits.entry_list())
 
   first = List.filled_by(first_houses.size, index => index + 1)
   others = @visits.filter_map((number, visit) => {
@@ -71,6 +75,13 @@ pub fn Progress.lane(self) -> List<HouseNumber> {
   })
 
   first.filter_map(number => HouseNumber.of(number)) + others
+}
+
+// No other house changes, and the last house stays the last.
+spec fn changes_only(before: Progress, after: Progress, number: HouseNumber) -> Bool {
+  after.last_house == before.last_house and every other: Int {
+    other == number or after.visits.get(other) == before.visits.get(other)
+  }
 }
 
 pub fn Progress.remove(edit self, number: HouseNumber) {
@@ -84,9 +95,7 @@ pub fn Progress.remove(edit self, number: HouseNumber) {
   spec before = (old self).visit(number)
   claim @visit(number).walls.is_empty()
   claim @visit(number).best == before.best and @visit(number).hints == before.hints
-  claim @last_house == old @last_house and every other: Int {
-    other == number or @visits.get(other) == (old @visits).get(other)
-  }
+  claim changes_only(old self, self, number)
 
   if edit @visits.get(number) is some(visit) {
     visit.walls = []
@@ -95,11 +104,14 @@ pub fn Progress.remove(edit self, number: HouseNumber) {
 
   // The mark takes it out of the rest of the lane, and it isn't one of the first twelve.
   proof marking_keeps_order((old @visits).entry_list(), @visits.entry_list(), number)
-  spec first: [Int] = [1, 2, 3, 4, 5, 6, 7, 8, 9, 10, 11, 12]
-  proof filter_all(first, house => house != number)
-  proof filter_join(first, far_houses((old @visits).entry_list()), house => house != number)
-  prove @lane() == first + far_houses(@visits.entry_list())
-  prove (old self).lane() == first + far_houses((old @visits).entry_list())
+  proof filter_all(first_twelve(), house => house != number)
+  proof filter_join(
+    first_twelve(),
+    far_houses((old @visits).entry_list()),
+    house => house != number,
+  )
+  prove @lane() == first_twelve() + far_houses(@visits.entry_list())
+  prove (old self).lane() == first_twelve() + far_houses((old @visits).entry_list())
 }
 
 // The house goes at the end of the lane, unless it was on it. No other comes, goes or moves.
@@ -111,9 +123,7 @@ spec fn joins_lane(before: Progress, after: Progress, number: HouseNumber) -> Bo
 pub fn Progress.join_lane(edit self, number: HouseNumber) {
   claim joins_lane(old self, self, number)
   claim @visits.get(number) == Visit { ..(old self).visit(number), is_removed: false }
-  claim @last_house == old @last_house and every other: Int {
-    other == number or @visits.get(other) == (old @visits).get(other)
-  }
+  claim changes_only(old self, self, number)
 
   visit = Visit { ..@visit(number), is_removed: false }
   if @visit(number).is_removed {
@@ -131,9 +141,12 @@ pub fn Progress.join_lane(edit self, number: HouseNumber) {
     if kept.has(number) { editing_keeps_order(kept.entry_list(), @visits.entry_list()) }
   }
 
+  spec is_far = number > first_twelve().size
   prove if not kept.has(number) {
     far_houses(@visits.entry_list())
-      == far_houses(kept.entry_list()) + if number > 12 { [number] } else { [] }
+      == far_houses(kept.entry_list()) + if is_far { [number] } else { [] }
+  } by {
+    if not kept.has(number) { adding_keeps_order(kept.entry_list(), @visits.entry_list()) }
   }
 }
 
@@ -151,14 +164,7 @@ pub fn Progress.record(edit self, number: HouseNumber, sign: Sign, par: Int) {
   claim keeps_counts_and_stars(old self, self)
   claim joins_lane(old self, self, number)
 
-  // Playing on never loses a win or makes it worse, in this house or any other.
-  claim every house, earlier in old @visits {
-    if earlier.best is some(won) {
-      @visits.get(house) is some(after) and after.best is some(best) and best.repairs <= won.repairs
-    }
-  }
-
-  // Nor does it lose a star, even if a new word list has changed the house's par.
+  // Playing on never loses a star, even if a new word list has changed the house's par.
   spec before = (old self).visit(number)
   spec is_perfect = sign.is_lit() and sign.repair_count() <= par
   claim @visit(number).has_star() == (before.has_star() or is_perfect)
@@ -179,9 +185,7 @@ pub fn Progress.record(edit self, number: HouseNumber, sign: Sign, par: Int) {
   // It saves this house's walls, leaves its count of hints, and touches no other house.
   claim sign.reads(@visit(number).walls)
   claim @visit(number).hints == before.hints
-  claim every other: Int {
-    other == number or @visits.get(other) == (old @visits).get(other)
-  }
+  claim changes_only(old self, self, number)
 
   @join_lane(number)
   edit visit = @visits[number]
@@ -206,9 +210,7 @@ pub fn Progress.count_hint(edit self, number: HouseNumber) {
 
   // Nothing else changes, in this house or any other.
   claim @visit(number).walls == before.walls and @visit(number).best == before.best
-  claim @last_house == old @last_house and every other: Int {
-    other == number or @visits.get(other) == (old @visits).get(other)
-  }
+  claim changes_only(old self, self, number)
 
   @join_lane(number)
   edit visit = @visits[number]

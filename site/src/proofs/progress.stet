@@ -2,7 +2,7 @@
 part of progress
 
 spec fn is_far_on_lane(entry: MapEntry<Int, Visit>) -> Bool {
-  12 < entry.key <= street.last_number and not entry.value.is_removed
+  first_twelve().size < entry.key <= street.last_number and not entry.value.is_removed
 }
 
 // The lane after its first twelve houses.
@@ -42,4 +42,14 @@ proof fn dropping_keeps_order(entries: [MapEntry<Int, Visit>], number: Int) {
   claim far_houses(entries.filter(entry => entry.key != number)) == far_houses(entries)
 
   if entries.size > 0 { dropping_keeps_order(entries[1..], number) }
+}
+
+proof fn adding_keeps_order(before: [MapEntry<Int, Visit>], after: [MapEntry<Int, Visit>]) {
+  require after.size == before.size + 1 and after[..before.size] == before
+
+  spec added = after[before.size]
+  claim far_houses(after)
+    == far_houses(before) + if is_far_on_lane(added) { [added.key] } else { [] }
+
+  if before.size > 0 { adding_keeps_order(before[1..], after[1..]) }
 }
