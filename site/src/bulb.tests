@@ -1,8 +1,11 @@
 import test_tabs { css, open_tab, wait }
 import ./helpers {
-  ask, celebrated_star, expect_whole_game_in_view, hint_count, lane_awards, message, open_on_phone,
-  pick, repair, repairs_left, selected, shared_text, spell, spell_on_tray, walls,
+  ask, celebrated_star, expect_whole_game_in_view, far_houses, go_to_house, hint_count, lane_awards,
+  message, open_on_phone, panel, pick, plot, repair, repairs_left, selected, shared_text, spell,
+  spell_on_tray, walls,
 }
+import ./progress { Visit }
+import ./sample_saves { store_visits }
 import ./street { house_at }
 
 test "a clue gives a letter at a time, and then repeats its word" with test_tabs {
@@ -54,9 +57,9 @@ test "a hint about a repair gives its peg, and then its letter" with test_tabs {
   }
 
   expect tab.texts(css(".plot .hints")) == ["3 hints"]
-  tab.click(css(".plot:first-child"))
+  tab.click(plot(1))
   expect hint_count(tab) is none
-  for target in ["Houses", css(".plot:nth-child(10)")] { tab.click(target) }
+  go_to_house(tab, 10)
   expect hint_count(tab) == "3 hints"
 
   // The visit to another house has made the bulb forget.
@@ -88,7 +91,7 @@ test "the bulb remembers through another tab's moves, and a look at Houses" with
   for _ in 0..2 { tab.press("?") }
   spell(other, "x")
   expect ask(tab) == "Try a first word that begins with BE."
-  for target in ["Houses", css(".plot[aria-current]")] { tab.click(target) }
+  go_to_house(tab, 9)
   expect ask(tab) == "Try a first word that begins with BEA."
 }
 
@@ -103,7 +106,7 @@ test "hints from two tabs add up, and make the star silver in both" with test_ta
 
 test "a tab that hasn't yet heard of another's hints doesn't undo them" with test_tabs {
   tab = open_tab("/?house=9")
-  tab.store(:local, "progress", `{"visits":[[9,{"hints":5}]]}`, is_heard: false)
+  store_visits(tab, [(9, Visit { hints: 5 })], is_heard: false)
   (key, count) = each(("?", "6 hints"), ("x", "5 hints"))
   tab.press(key)
   tab.reload()
@@ -112,7 +115,7 @@ test "a tab that hasn't yet heard of another's hints doesn't undo them" with tes
 
 test "a hint isn't left showing over walls that another tab has just changed" with test_tabs {
   tab = open_tab("/?house=9")
-  tab.store(:local, "progress", `{"visits":[[9,{"walls":["JAZZ"]}]]}`, is_heard: false)
+  store_visits(tab, [(9, Visit { walls: ["JAZZ"] })], is_heard: false)
   tab.click("Hint")
   expect walls(tab).starts_with("JAZZ") and message(tab).starts_with("ZAZJ isn't in the word list.")
   expect ask(tab).ends_with("begins with B.") and hint_count(tab) == "1 hint"
@@ -128,7 +131,7 @@ test "hints are counted when nothing can be saved" with test_tabs {
 test "a far house is on the lane once it has a hint" with test_tabs {
   tab = open_tab("/?house=500")
   for label in ["Hint", "Houses"] { tab.click(label) }
-  expect tab.texts(css(".far-plot:nth-child(13) .hints")) == ["1 hint"]
+  expect far_houses(tab) == ["500"] and tab.texts(css(".far-plot .hints")) == ["1 hint"]
 }
 
 test "after a win, the bulb gives up on a word that can't earn the star" with test_tabs {
@@ -196,10 +199,11 @@ test "a short phone shows the whole game while hints lead to the star" with test
   spell_on_tray(tab, "POET")
   for target in [css("#peg-1-1"), "O", "Hint", "Hint"] { tab.tap(target) }
   expect message(tab) == "POET can't earn the star. Try a first word that begins with BE."
-  expect hint_count(tab) == "2 hints" and tab.is_visible("Done") and tab.count(css(".key")) == 27
+  expect hint_count(tab) == "2 hints" and panel(tab) == :tray_with_done
+  expect tab.count(css(".key")) == 27
   expect_whole_game_in_view(tab, 375, 600)
   spell_on_tray(tab, "BEA")
-  expect walls(tab) == "BEAT BAT TAB TABS STABS" and tab.is_visible("Done")
+  expect walls(tab) == "BEAT BAT TAB TABS STABS" and panel(tab) == :tray_with_done
   tab.tap("T")
   expect celebrated_star(tab) == "★ Silver star" and hint_count(tab) == "2 hints"
   wait(1s)
@@ -210,7 +214,7 @@ test "a short phone has room for the longest clues, four hammers and a large cou
   set_time_limit(120s)
   (house, last_step) = each((11, "MUMMY needs more repairs"), (588, "Aim for"))
   tab = open_on_phone(house, 375, height: 600)
-  tab.store(:local, "progress", `{"visits":[[11,{"hints":120}],[588,{"hints":120}]]}`)
+  store_visits(tab, [(11, Visit { hints: 120 }), (588, Visit { hints: 120 })])
   spell(tab, "mummy")
   for _ in 0..5 {
     tab.tap("Hint")

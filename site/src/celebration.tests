@@ -1,10 +1,9 @@
-import json
 import random
 import test_tabs { BrowserTab, css, open_tab }
 import ./helpers {
   celebrated_star, lane_awards, open_on_phone, panel, pick, selected, spell, spell_on_tray, walls,
 }
-import ./progress { Progress }
+import ./sample_saves { stored_progress }
 
 with test_tabs
 
@@ -94,8 +93,7 @@ test "whatever is tapped out over whatever, only the last letter takes the tray 
       }
 
       has_won = has_won or is_lit
-      saved = json.decode<Progress>(tab.stored(:local, "progress") else panic("a move is saved"))
-      expect saved.visit(house).has_star() == has_won
+      expect stored_progress(tab).visit(house).has_star() == has_won
     }
   }
 

@@ -1,6 +1,4 @@
-import ./sign { History }
-
-const history = History { size: 4, accidents: [:fall(0), :add_s(3), :swap(0, 1), :fall(3)] }
+import ./samples { history }
 
 // The R of CART is at both of these.
 const early = Spot { room: 1, peg: 1 }

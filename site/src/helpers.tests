@@ -54,6 +54,39 @@ pub fn ask(tab: BrowserTab) -> Text {
 
 pub fn hint_count(tab: BrowserTab) -> Text? { tab.texts(css(".bulb .hints")).first() }
 
+pub data Roof { number: Int, name: Text }
+
+// Which house is open.
+pub fn roof(tab: BrowserTab) -> Roof {
+  [address, name] = tab.texts(css(".roof text")) else panic("the roof has two lines")
+  number = address.strip_prefix("No. ")?.to_int() else panic("the roof has the number")
+  Roof { number, name }
+}
+
+// A house's button in Houses.
+pub fn plot(number: Int) -> Text { css("#house-{number}") }
+
+pub fn go_to_house(tab: BrowserTab, number: Int) {
+  for target in ["Houses", plot(number)] { tab.click(target) }
+}
+
+// The numbers after the first twelve, with Houses open. Just those have Remove.
+pub fn far_houses(tab: BrowserTab) -> List<Text> {
+  numbers = tab.texts(css(".plot text"))
+  expect numbers[..12] == List.filled_by(12, index => "{index + 1}")
+  expect tab.count(css("button", text: "Remove")) == numbers.size - 12
+  for number in numbers[12..] { expect tab.is_visible("Remove No. {number}") }
+  numbers[12..]
+}
+
+// Opens Houses, and reads its `far_houses`.
+pub fn look_at_lane(tab: BrowserTab) -> List<Text> {
+  tab.click("Houses")
+  numbers = far_houses(tab)
+  tab.click("Close")
+  numbers
+}
+
 // Opens Houses, and reads each star and each count of hints.
 pub fn lane_awards(tab: BrowserTab) -> List<Text> {
   tab.click("Houses")
@@ -66,9 +99,9 @@ pub type Panel = tray | tray_with_done | celebration
 
 // What the workbench shows under its advice.
 pub fn panel(tab: BrowserTab) -> Panel {
-  has_tray = tab.count(css(".tray")) == 1
-  expect tab.is_visible("Next house") != has_tray
-  if not has_tray { :celebration } else if tab.is_visible("Done") { :tray_with_done } else { :tray }
+  (has_tray, has_done) = (tab.count(css(".tray")) > 0, tab.is_visible("Done"))
+  expect tab.is_visible("Next house") != has_tray and (has_tray or not has_done)
+  if not has_tray { :celebration } else if has_done { :tray_with_done } else { :tray }
 }
 
 pub fn celebrated_star(tab: BrowserTab) -> Text? {

@@ -1,12 +1,12 @@
 import test_tabs { BrowserTab, css, open_tab, wait }
 import ./helpers {
-  ask, celebrated_star, hint_count, lane_awards, message, open_on_phone, repair, selected,
-  shared_text, spell, walls,
+  Roof, ask, celebrated_star, go_to_house, hint_count, lane_awards, message, open_on_phone, plot,
+  repair, roof, selected, shared_text, spell, walls,
 }
+import ./progress { Win }
+import ./sample_saves { save_from_before_hints, store_text, store_visits }
 
 with test_tabs
-
-fn roof(tab: BrowserTab) -> Text { tab.texts(css(".roof text")).join(" ") }
 
 fn light_with_one_repair(tab: BrowserTab) {
   spell(tab, "poet")
@@ -52,22 +52,21 @@ test "a star that's earned after a hint is silver, and a screen reader is told" 
   expect celebrated_star(tab) == "★ Silver star"
   expect shared_text(tab).starts_with("I lit Rose Cottage with no repairs and 1 hint. Can you? ")
   for label in ["Play again", "Hint", "Hint", "Houses"] { tab.click(label) }
-  name = tab.name_of(css(".plot:first-child"))
+  name = tab.name_of(plot(1))
   expect name.contains("Silver star") and name.ends_with("1 hint")
 }
 
 test "a star that was saved before hints were counted is gold" {
   tab = open_tab("/")
-  best = `{"words":["PLOT","POT","TOP","TOPS","STOPS"],"repairs":0,"has_star":true}`
-  tab.store(:local, "progress", `{"last_house":1,"visits":[[1,{"walls":[],"best":` + best + `}]]}`)
+  store_text(tab, save_from_before_hints)
   tab.reload()
   expect lane_awards(tab) == ["★ Gold star"]
 }
 
 test "a hint in a tab that hasn't yet heard of a gold star leaves it gold" {
   tab = open_tab("/")
-  best = `{"words":["PLOT","POT","TOP","TOPS","STOPS"],"repairs":0,"has_star":true}`
-  tab.store(:local, "progress", `{"visits":[[1,{"best":` + best + `}]]}`, is_heard: false)
+  best = Win { words: ["PLOT", "POT", "TOP", "TOPS", "STOPS"], repairs: 0, has_star: true }
+  store_visits(tab, [(1, Visit { best })], is_heard: false)
   tab.click("Hint")
   tab.reload()
   expect lane_awards(tab) == ["★ Gold star"]
@@ -103,20 +102,28 @@ test "the next house starts afresh, and the last one is as it was left" {
   tab = open_tab("/")
   spell(tab, "beat")
   tab.click("Next house")
-  expect roof(tab) == "No. 2 The Nook" and tab.address() == "/?house=2"
+  expect roof(tab) == Roof { number: 2, name: "The Nook" } and tab.address() == "/?house=2"
   expect walls(tab) == "___ S___ S__ S__S S__S"
   expect tab.is_disabled("Undo") and selected(tab) == "1950s, letter 1: bare"
   spell(tab, "p")
   expect walls(tab).starts_with("P__")
-  tab.click("Houses")
-  tab.click(css(".plot:first-child"))
+  go_to_house(tab, 1)
   expect walls(tab) == "BEAT BAT TAB TABS STABS"
+}
+
+test "Houses marks the house that's open, and no other" {
+  number = each(1, 2, 9)
+  tab = open_tab("/?house={number}")
+  tab.click("Houses")
+  expect tab.texts(css(".plot[aria-current] text")) == ["{number}"]
 }
 
 test "choosing the house that's already open leaves Start over to be undone" {
   tab = open_tab("/")
   spell(tab, "bol")
-  for target in ["Start over", "Houses", css(".plot[aria-current]"), "Undo"] { tab.click(target) }
+  tab.click("Start over")
+  go_to_house(tab, 1)
+  tab.click("Undo")
   expect walls(tab).starts_with("BOL_")
 }
 

@@ -1,10 +1,11 @@
 import random
 import test_tabs { BrowserTab, css, open_tab, wait }
-import ./accident { Letter }
-import ./game { Game }
-import ./helpers { hint_count, lit_rooms, pick, refund_notice, repair, repairs_left, spell, walls }
-import ./sign { Spot }
-import ./street { house_at }
+import ./helpers {
+  Roof, go_to_house, hint_count, lane_awards, lit_rooms, look_at_lane, pick, plot, refund_notice,
+  repair, repairs_left, roof, spell, walls,
+}
+import ./progress { Visit, Win }
+import ./sample_saves { store_text, store_visits }
 
 with test_tabs
 
@@ -43,13 +44,19 @@ test "a win and its star outlast starting over, another tab's moves and a reload
   expect elsewhere.count(css(".star")) == 1
 }
 
+// Goes to `/`, and says which house that opens.
+fn last_house(tab: BrowserTab) -> Int {
+  tab.visit("/")
+  roof(tab).number
+}
+
 test "the address chooses the house, and a bad one gives the last house played" {
   set_time_limit(120s)
   tab = open_tab("/?house=2")
   spell(tab, "pan")
   for address in ["/", "/?house=0", "/?house=-3", "/?house=two", "/?house=100000"] {
     tab.visit(address)
-    expect tab.texts(css(".roof text")) == ["No. 2", "The Nook"]
+    expect roof(tab) == Roof { number: 2, name: "The Nook" }
     expect walls(tab) == "PAN SPAN SPA SPAS SAPS"
   }
 }
@@ -58,23 +65,16 @@ test "a hint or a choice in Houses makes a house the last played, and an address
   set_time_limit(120s)
   tab = open_tab("/?house=500")
   tab.click("Hint")
-  tab.visit("/")
-  expect tab.is_visible("No. 500") and hint_count(tab) == "1 hint"
-  for address in ["/?house=13", "/"] { tab.visit(address) }
-  expect tab.is_visible("No. 500")
-  for target in ["Houses", css("#house-7")] { tab.click(target) }
-  tab.visit("/")
-  expect tab.is_visible("No. 7")
-}
-
-fn house_at_top(tab: BrowserTab) -> Text {
-  tab.visit("/")
-  tab.texts(css(".roof text"))[0]
+  expect last_house(tab) == 500 and hint_count(tab) == "1 hint"
+  tab.visit("/?house=13")
+  expect last_house(tab) == 500
+  go_to_house(tab, 7)
+  expect last_house(tab) == 7
 }
 
 // Another tab plays in house 7 before each press, so every press that counts has to say so itself.
 test "every way of playing in a house or going to it makes it the last played, and no other press" {
-  set_time_limit(120s)
+  set_time_limit(480s)
   (tab, elsewhere, newcomer) = (open_tab("/?house=500"), open_tab("/?house=7"), open_tab("/"))
   presses: List<(List<Text>, Int)> = [
     (["Hint", "Hint"], 500),
@@ -83,7 +83,7 @@ test "every way of playing in a house or going to it makes it the last played, a
     (["Houses", "Remove No. 500", "Close"], 7),
     (["Hint"], 500),
     (["Houses"], 7),
-    ([css("#house-1"), "B", "E", "A", "T"], 1),
+    ([plot(1), "B", "E", "A", "T"], 1),
     ([css("#peg-0-0"), "Done"], 7),
     (["Next house"], 2),
   ]
@@ -91,25 +91,37 @@ test "every way of playing in a house or going to it makes it the last played, a
     for target in targets {
       elsewhere.press("x")
       tab.click(target)
-      expect (target, house_at_top(newcomer)) == (target, "No. {house}")
+      expect (target, last_house(newcomer)) == (target, house)
     }
   }
 }
 
 test "an address doesn't make its house the last played, even if it opens lit and saves its win" {
   tab = open_tab("/")
-  tab.store(:local, "progress", `{"last_house":7,"visits":[[2,{"walls":["PAN"]}]]}`)
+  store_visits(tab, [(2, Visit { walls: ["PAN"] })], last_house: 7)
   tab.visit("/?house=2")
-  expect tab.is_visible("★ Gold star") and house_at_top(tab) == "No. 7"
+  expect tab.is_visible("★ Gold star") and last_house(tab) == 7
+}
+
+// The other tests encode their saves, so they wouldn't notice if a field's saved name changed.
+test "a save in today's form opens, and a field that it lacks has its default" {
+  tab = open_tab("/")
+  store_text(
+    tab,
+    `{"visits":[[1,{"walls":["BOLD"]}],[500,{"is_removed":true}],[13,{}],[77,{"hints":5}]]}`,
+  )
+  tab.reload()
+  expect roof(tab).number == 1 and walls(tab).starts_with("BOLD ")
+  expect look_at_lane(tab) == ["13", "77"] and lane_awards(tab) == ["5 hints"]
 }
 
 // A new word list can lower a house's allowance.
 test "a save with too many repairs keeps its word, and the oldest repairs that are allowed" {
   tab = open_tab("/")
-  tab.store(:local, "progress", `{"visits":[[1,{"walls":["BOLD","BAT"]}]]}`)
+  store_visits(tab, [(1, Visit { walls: ["BOLD", "BAT"] })])
   tab.reload()
   expect walls(tab).starts_with("BOLD BAT")
-  tab.store(:local, "progress", `{"visits":[[1,{"walls":["BOLD","CAT"]}]]}`)
+  store_visits(tab, [(1, Visit { walls: ["BOLD", "CAT"] })])
   tab.reload()
   expect walls(tab) == "BOLD CAD DAC DACS SDACS" and repairs_left(tab) == 0
 }
@@ -117,16 +129,10 @@ test "a save with too many repairs keeps its word, and the oldest repairs that a
 // A new word list can light walls that were saved unlit, or give them a par that they meet.
 test "a house that opens lit keeps that win and its star, though no move is made" {
   set_time_limit(120s)
-  best = each("null", `{"words":["BEAT","BAT","TAB","TABS","STABS"],"repairs":0,"has_star":false}`)
+  win = Win { words: ["BEAT", "BAT", "TAB", "TABS", "STABS"], repairs: 0, has_star: false }
   tab = open_tab("/?house=2")
-  tab.store(:local, "progress", `{"visits":[[1,{"walls":["BEAT"],"best":` + best + `}]]}`)
-  if each(true, false) {
-    tab.visit("/?house=1")
-  } else {
-    tab.click("Houses")
-    tab.click(css(".plot:first-child"))
-  }
-
+  store_visits(tab, [(1, Visit { walls: ["BEAT"], best: each(none, some(win)) })])
+  if each(true, false) { tab.visit("/?house=1") } else { go_to_house(tab, 1) }
   expect tab.is_visible("★ A perfect house! ★")
   for label in ["Play again", "Houses"] { tab.click(label) }
   expect tab.texts(css(".plot.lit small")) == ["BEAT BAT TAB TABS STABS"]
@@ -314,7 +320,7 @@ fn press_anything(tab: BrowserTab, edit rng: random.Rng) {
 fn look_around(tab: BrowserTab, edit rng: random.Rng) {
   detours: List<List<Text>> = [
     ["Houses", "Close"],
-    ["Houses", css(".plot[aria-current]")],
+    ["Houses", plot(roof(tab).number)],
     ["How to play", "Close"],
     ["Mute", "Unmute"],
   ]

@@ -1,6 +1,4 @@
-import ./sign { History }
-
-const history = History { size: 4, accidents: [:fall(0), :add_s(3), :swap(0, 1), :fall(3)] }
+import ./samples { history }
 
 // History leaves RAT on the last wall, so BAT takes one repair and BIT takes two.
 fn ending_in(last: Str) -> Sign { Sign.showing(history, ["CART", "ART", "ARTS", "RATS", last]) }

@@ -1,6 +1,6 @@
 import test_tabs { BoundingBox, BrowserTab, css, open_tab, wait }
 import ./helpers {
-  is_within, open_on_phone, pick, refund_notice, repair, repairs_left, spell, walls,
+  go_to_house, is_within, open_on_phone, pick, refund_notice, repair, repairs_left, spell, walls,
 }
 
 with test_tabs
@@ -90,6 +90,6 @@ test "Undo withdraws a refund, Redo tells it again, and another house has no not
   expect refund_notice(tab) is none and repairs_left(tab) == 1
   for _ in 0..3 { tab.click("Redo") }
   expect refund_notice(tab) == "2 repairs refunded from the 1960s." and repairs_left(tab) == 3
-  for target in ["Houses", css(".plot:first-child")] { tab.click(target) }
+  go_to_house(tab, 1)
   expect refund_notice(tab) is none
 }

@@ -1,40 +1,22 @@
-import json
 import test_tabs { BrowserTab, css, open_tab, wait }
 import ./helpers {
-  ask, hint_count, lane_awards, message, open_on_phone, repair, repairs_left, selected, spell,
-  spell_on_tray, walls,
+  ask, far_houses, go_to_house, hint_count, lane_awards, look_at_lane, message, open_on_phone, plot,
+  repair, repairs_left, roof, selected, spell, spell_on_tray, walls,
 }
-
+import ./progress { Visit }
+import ./sample_saves { save_from_before_remove, store_text, store_visits }
 import ./street { house_at }
 
 with test_tabs
-
-// The numbers after the first twelve, with Houses open. Just those have Remove.
-fn far_houses(tab: BrowserTab) -> List<Text> {
-  numbers = tab.texts(css(".plot text"))
-  expect numbers[..12] == List.filled_by(12, index => "{index + 1}")
-  expect tab.count(css("button", text: "Remove")) == numbers.size - 12
-  for number in numbers[12..] { expect tab.is_visible("Remove No. {number}") }
-  numbers[12..]
-}
-
-fn look_at_lane(tab: BrowserTab) -> List<Text> {
-  tab.click("Houses")
-  numbers = far_houses(tab)
-  tab.click("Close")
-  numbers
-}
 
 fn remove(tab: BrowserTab, number: Int) {
   for label in ["Houses", "Remove No. {number}", "Close"] { tab.click(label) }
 }
 
-fn house_played(tab: BrowserTab) -> Text { tab.texts(css(".roof text"))[0] }
-
 fn first_wall(tab: BrowserTab) -> Text { walls(tab).cut(' ').0.replace("_", "") }
 
 fn expect_afresh_in_500(tab: BrowserTab) {
-  expect house_played(tab) == "No. 500" and first_wall(tab) == ""
+  expect roof(tab).number == 500 and first_wall(tab) == ""
   expect selected(tab) == "1950s, letter 1: bare" and tab.is_visible("2 of 2 repairs left")
   expect tab.is_disabled("Undo") and tab.is_disabled("Redo")
 }
@@ -57,8 +39,8 @@ test "Remove takes just that house off the lane, and the focus goes to the next"
   tab.click("Houses")
   expect far_houses(tab) == ["500", "13", "77"]
   tab.click("Remove No. 13")
-  expect far_houses(tab) == ["500", "77"] and tab.is_focused(css("#house-77"))
-  expect house_played(tab) == "No. 1"
+  expect far_houses(tab) == ["500", "77"] and tab.is_focused(plot(77))
+  expect roof(tab).number == 1
   tab.reload()
   expect look_at_lane(tab) == ["500", "77"]
 }
@@ -85,9 +67,9 @@ test "the keyboard removes the house that's being played, which starts afresh" {
   repair(tab, 1, walls(tab).cut(' ').1?.find('U') else panic("the 1960s have the U"), "a")
   expect repairs_left(tab) == 1
   tab.click("Houses")
-  tab.press_in(css("#house-500"), "tab")
+  tab.press_in(plot(500), "tab")
   tab.press(each("enter", "space"))
-  expect far_houses(tab).is_empty() and tab.is_focused(css("#house-12"))
+  expect far_houses(tab).is_empty() and tab.is_focused(plot(12))
   tab.press("escape")
   expect_afresh_in_500(tab)
   tab.reload()
@@ -98,7 +80,7 @@ test "a house that another tab removes starts afresh, and comes back in both" {
   set_time_limit(120s)
   (first, second) = (open_tab("/?house=500"), open_tab("/?house=500"))
   spell(first, "qu")
-  for target in ["Houses", css("#house-1")] { first.click(target) }
+  go_to_house(first, 1)
   remove(first, 500)
   expect_afresh_in_500(second)
   for tab in [first, second] { expect look_at_lane(tab).is_empty() }
@@ -130,8 +112,7 @@ test "Remove can be tapped on a short phone, and covers nothing" {
 
 // Games from before Remove have these houses on the lane, whatever they've saved of them.
 fn with_old_save(take tab: BrowserTab, numbers: [Int]) -> BrowserTab {
-  visits = numbers.map(number => "[{number}," + `{"walls":[],"best":null,"hints":1}]`).join(",")
-  tab.store(:local, "progress", `{"last_house":1,"visits":[` + visits + `]}`)
+  store_text(tab, save_from_before_remove(numbers))
   tab.reload()
   tab
 }
@@ -161,9 +142,7 @@ test "holding a key on Remove doesn't open the house that gets the focus" {
   }
 
   tab.key_up(key)
-  expect far_houses(tab) == ["13"]
-    and tab.is_focused(css("#house-13"))
-    and tab.address() == "/?house=1"
+  expect far_houses(tab) == ["13"] and tab.is_focused(plot(13)) and tab.address() == "/?house=1"
 }
 
 test "a house whose walls were bare already still loses its selection, Undo and Redo" {
@@ -189,8 +168,9 @@ test "looking round a removed house leaves it off the lane, while another tab pl
   set_time_limit(120s)
   tab = open_tab("/")
   for label in ["Houses", "Today's house", "A"] { tab.click(label) }
-  remove(tab, house_played(tab).cut(' ').1?.to_int() else panic("the roof has the number"))
-  for target in ["Houses", css("#house-2"), "Houses", "Today's house"] { tab.click(target) }
+  remove(tab, roof(tab).number)
+  go_to_house(tab, 2)
+  for label in ["Houses", "Today's house"] { tab.click(label) }
   for key in ["right", "ctrl+z"] { tab.press(key) }
   elsewhere = open_tab("/?house=1")
   spell(elsewhere, "b")
@@ -200,7 +180,7 @@ test "looking round a removed house leaves it off the lane, while another tab pl
 test "a tab that hasn't yet heard of a removal doesn't undo it by playing elsewhere" {
   set_time_limit(120s)
   tab = after_playing([500, 13])
-  tab.store(:local, "progress", `{"visits":[[500,{"is_removed":true}],[13,{}]]}`, is_heard: false)
+  store_visits(tab, [(500, Visit { is_removed: true }), (13, Visit {})], is_heard: false)
   spell(tab, "b")
   tab.reload()
   expect look_at_lane(tab) == ["13"]
@@ -219,8 +199,8 @@ test "a lit house goes dark and stays off the lane, and comes back with its star
   set_time_limit(120s)
   tab = open_tab("/?house=500")
   tab.click("Hint")
-  lit = json.encode(house_at(500).puzzle().example(:star).texts())
-  tab.store(:local, "progress", `{"visits":[[500,{"hints":1,"walls":` + lit + `}]]}`)
+  lit = house_at(500).puzzle().example(:star).texts()
+  store_visits(tab, [(500, Visit { walls: lit, hints: 1 })])
   expect tab.is_visible("★ A perfect house! ★")
   remove(tab, 500)
   expect_afresh_in_500(tab)
@@ -236,7 +216,7 @@ test "typing in Houses plays nothing, after another tab removes the house that h
   spell(tab, "qu")
   tab.click("Houses")
   tab.focus("Remove No. 500")
-  tab.store(:local, "progress", `{"visits":[[500,{"is_removed":true}]]}`)
+  store_visits(tab, [(500, Visit { is_removed: true })])
   spell(tab, "z")
   expect far_houses(tab).is_empty()
 }

@@ -1,4 +1,4 @@
-const history = History { size: 4, accidents: [:fall(0), :add_s(3), :swap(0, 1), :fall(3)] }
+import ./samples { history }
 
 fn cart() -> Sign { Sign.showing(history, ["CART"]) }
 

@@ -1,6 +1,5 @@
+import ./samples { history }
 import ./sign { Sign }
-
-const history = History { size: 4, accidents: [:fall(0), :add_s(3), :swap(0, 1), :fall(3)] }
 
 test "a route can begin in any room, but only at a word" {
   routes = solve(history, :listed)

@@ -1,6 +1,4 @@
-import ./sign { History }
-
-const history = History { size: 4, accidents: [:fall(0), :add_s(3), :swap(0, 1), :fall(3)] }
+import ./samples { history }
 
 fn pitches(before: Str, after: Str) -> List<Int> {
   tune_for(Sign.showing(history, [before]), Sign.showing(history, [after])).map(note => note.pitch)

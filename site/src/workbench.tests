@@ -1,7 +1,7 @@
 import test_tabs { css, open_tab }
 import ./helpers {
-  message, open_on_phone, pick, refund_notice, repair, repairs_left, selected, spell, spell_on_tray,
-  walls,
+  go_to_house, message, open_on_phone, panel, pick, plot, refund_notice, repair, repairs_left,
+  selected, spell, spell_on_tray, walls,
 }
 
 with test_tabs
@@ -156,12 +156,12 @@ test "a touch player can change a lit house, and keeps the win" {
   set_time_limit(120s)
   tab = open_on_phone(1, 375, height: 600)
   spell_on_tray(tab, "PLOT")
-  expect tab.is_visible("Next house") and tab.count(css(".tray")) == 0
+  expect panel(tab) == :celebration
   tab.tap(css("#peg-0-0"))
   tab.tap("S")
   expect walls(tab) == "SLOT SOT TOS TOSS STOSS" and tab.count(css(".house.lit")) == 0
   tab.tap("Houses")
-  expect tab.count(css(".plot:first-child .star")) == 1
+  expect tab.name_of(plot(1)).contains("Gold star")
 }
 
 test "the tray stays over a lit house until Done, a new win or another house" {
@@ -170,20 +170,17 @@ test "the tray stays over a lit house until Done, a new win or another house" {
   spell(tab, "plot")
   pick(tab, 0, 0)
   spell_on_tray(tab, "PL")
-  expect tab.count(css(".house.lit")) == 1 and not tab.is_visible("Next house")
+  expect tab.count(css(".house.lit")) == 1 and panel(tab) == :tray_with_done
   tab.click("Done")
-  expect ["Play again", "Share", "Next house"].all(label => tab.is_visible(label))
+  expect panel(tab) == :celebration and tab.is_visible("Play again") and tab.is_visible("Share")
 
   pick(tab, 0, 3)
   spell_on_tray(tab, "XPLOT")
-  expect tab.is_visible("Next house") and not tab.is_visible("Done")
+  expect panel(tab) == :celebration
 
   pick(tab, 4, 0)
-  for target in ["Houses", css(".plot:nth-child(2)"), "Houses", css(".plot:first-child")] {
-    tab.click(target)
-  }
-
-  expect tab.is_visible("Next house")
+  for number in [2, 1] { go_to_house(tab, number) }
+  expect panel(tab) == :celebration
 }
 
 test "Done has a place of its own, and shifts no other button" {

@@ -1,14 +1,7 @@
-import test_tabs { BrowserTab, css, open_tab }
-import ../helpers { celebrated_star, message, repair, spell, walls }
+import test_tabs { open_tab }
+import ../helpers { celebrated_star, look_at_lane, message, repair, roof, spell, walls }
 
 with test_tabs
-
-fn lane_after_first_twelve(tab: BrowserTab) -> List<Text> {
-  tab.click("Houses")
-  numbers = tab.texts(css(".plot text"))
-  tab.click("Close")
-  numbers[12..]
-}
 
 test "a refused press isn't playing in a house, but Erase on a bare first peg is" {
   set_time_limit(120s)
@@ -18,16 +11,16 @@ test "a refused press isn't playing in a house, but Erase on a bare first peg is
   expect message(tab).starts_with("There's no letter here to repair yet.")
   tab.click("Erase")
   expect message(tab).starts_with("This letter has no repair to take back.")
-  expect lane_after_first_twelve(tab).is_empty()
+  expect look_at_lane(tab).is_empty()
   tab.visit("/")
-  expect tab.is_visible("No. 1")
+  expect roof(tab).number == 1
 
   tab.visit("/?house=500")
   tab.click("Erase")
   expect walls(tab) == bare and tab.is_disabled("Undo")
-  expect lane_after_first_twelve(tab) == ["500"]
+  expect look_at_lane(tab) == ["500"]
   tab.visit("/")
-  expect tab.is_visible("No. 500")
+  expect roof(tab).number == 500
 }
 
 test "after the last house, Next house opens the first" {
@@ -36,6 +29,6 @@ test "after the last house, Next house opens the first" {
   spell(tab, "add")
   expect walls(tab) == "ADD ADDS ADDS DADS ADS" and celebrated_star(tab) == "★ Gold star"
   tab.click("Next house")
-  expect tab.is_visible("No. 1") and tab.address() == "/?house=1"
-  expect lane_after_first_twelve(tab) == ["99999"]
+  expect roof(tab).number == 1 and tab.address() == "/?house=1"
+  expect look_at_lane(tab) == ["99999"]
 }

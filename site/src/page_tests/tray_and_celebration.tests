@@ -1,5 +1,7 @@
 import test_tabs { css, open_tab }
 import ../helpers { celebrated_star, panel, pick, repair, selected, spell, walls }
+import ../progress { Visit }
+import ../sample_saves { store_visits }
 
 with test_tabs
 
@@ -55,7 +57,7 @@ test "undoing Play again brings back the celebration, and redoing it the tray" {
 
 test "an unfinished word keeps the tray, even if saving it brings in another tab's lit walls" {
   tab = open_tab("/")
-  tab.store(:local, "progress", `{"visits":[[1,{"walls":["PLAN"]}]]}`, is_heard: false)
+  store_visits(tab, [(1, Visit { walls: ["PLAN"] })], is_heard: false)
   tab.click("S")
   expect walls(tab) == "PLAN PAN NAP NAPS SNAPS" and panel(tab) == :tray_with_done
 }
