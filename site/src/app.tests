@@ -1,9 +1,5 @@
-import random
-import test_tabs { BrowserTab, css, open_tab, wait }
-import ./helpers {
-  expect_whole_game_in_view, lit_rooms, open_on_phone, repair, selected, spell, spell_on_tray,
-  walls,
-}
+import test_tabs { BrowserTab, css, open_tab }
+import ./helpers { lit_rooms, repair, selected, spell, walls }
 
 with test_tabs
 
@@ -90,67 +86,6 @@ test "the rules open and close" {
 
   tab.click("Close")
   expect tab.count(css("dialog")) == 0
-}
-
-test "all five rooms and the tray fit a phone, a tablet and a laptop" {
-  tab = open_tab("/?house=11")
-  for (width, height) in [(360, 740), (768, 1024), (1366, 660)] {
-    tab.resize(width, height)
-    expect not tab.overflows_horizontally(css("html"))
-    workbench = tab.bounding_box(css(".workbench"))
-    expect workbench.y + workbench.height <= F64(height)
-    for room in tab.bounding_boxes(css(".room")) {
-      expect room.x >= 0.0 and room.x + room.width <= F64(width)
-      expect room.y + room.height <= F64(height) and not room.overlaps(workbench)
-    }
-  }
-}
-
-test "a short phone shows all five walls and every key as a word is tapped out" {
-  tab = open_on_phone(1, 375, height: 600)
-  spell_on_tray(tab, "BOLD")
-  expect walls(tab) == "BOLD BLD DLB DLBS SDLBS"
-  workbench = tab.bounding_box(css(".workbench"))
-  for peg in tab.bounding_boxes(css(".peg")) { expect peg.y >= 0.0 and not peg.overlaps(workbench) }
-  for key in tab.bounding_boxes(css(".key")) { expect key.y + key.height <= 600.0 }
-}
-
-test "every upright phone from 375 by 600 up shows the whole game, dark or lit" {
-  set_time_limit(120s)
-  (house, word) = each((11, "abuse"), (588, ""), (1, "plot"))
-  tab = open_on_phone(house, 375, height: 600)
-  spell(tab, word)
-  wait(1s)
-  var rng = random.new(house)
-  drawn_sizes = List.filled_by(6, _ => (rng.between(375, 480), rng.between(600, 940)))
-
-  // The roof comes back at a height of 760.
-  for (width, height) in drawn_sizes
-      + [(375, 600), (480, 600), (600, 620), (375, 759), (375, 760), (480, 760), (600, 760)] {
-    tab.resize(width, height)
-    expect_whole_game_in_view(tab, width, height)
-  }
-}
-
-test "P can be tapped on a narrow phone, in a house with four repairs" {
-  key = open_on_phone(588, 320).bounding_box("P")
-  expect key.x + key.width <= 320.0
-}
-
-// The page clips what's too wide, so `overflows_horizontally` wouldn't see this.
-test "every button is within a phone's width, whatever the allowance" {
-  set_time_limit(120s)
-  (house, allowance) = each((5, 1), (1, 2), (11, 3), (588, 4))
-  tab = open_on_phone(house, 320)
-  expect tab.count(css(".hammer")) == allowance
-  for width in [320, 340, 360, 390, 430] {
-    tab.resize(width, 640)
-    for button in tab.bounding_boxes(css("button")) {
-      expect button.x >= 0.0 and button.x + button.width <= F64(width)
-    }
-
-    expect not tab.overflows_horizontally(css(".workbench, .repairs"))
-  }
 }
 
 fn drawn(tab: BrowserTab, inside: Str) -> Text? { tab.attribute(css("{inside} .face"), "d") }

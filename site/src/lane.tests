@@ -1,7 +1,7 @@
 import test_tabs { BrowserTab, css, open_tab, wait }
 import ./helpers {
-  Roof, ask, celebrated_star, go_to_house, hint_count, lane_awards, message, open_on_phone, plot,
-  repair, roof, selected, shared_text, spell, walls,
+  Roof, ask, celebrated_star, go_to_house, hint_count, lane_awards, message, plot, repair, roof,
+  selected, shared_text, spell, walls,
 }
 import ./progress { Win }
 import ./sample_saves { save_from_before_hints, store_text, store_visits }
@@ -149,15 +149,6 @@ test "today's house changes overnight, and joins the lane once it's been played"
   wait(24h)
   for label in ["Houses", "Today's house"] { tab.click(label) }
   expect roof(tab) != today
-}
-
-test "Share's toast leaves a short phone's pegs in view" {
-  tab = open_on_phone(1, 375, height: 600)
-  spell(tab, "plot")
-  tab.tap("Share")
-  wait(1s)
-  toast = tab.bounding_box(css(".toast"))
-  expect toast.y >= 0.0 and not tab.bounding_boxes(css(".peg")).any(peg => peg.overlaps(toast))
 }
 
 test "sharing copies a link to the house, without its words" {

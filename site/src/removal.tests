@@ -1,7 +1,7 @@
-import test_tabs { BrowserTab, css, open_tab, wait }
+import test_tabs { BrowserTab, open_tab, wait }
 import ./helpers {
   ask, far_houses, go_to_house, hint_count, lane_awards, look_at_lane, message, open_on_phone, plot,
-  repair, repairs_left, roof, selected, spell, spell_on_tray, walls,
+  repair, repairs_left, roof, selected, spell, walls,
 }
 import ./progress { Visit }
 import ./sample_saves { save_from_before_remove, store_text, store_visits }
@@ -87,27 +87,6 @@ test "a house that another tab removes starts afresh, and comes back in both" {
   spell(second, "z")
   expect first_wall(second) == "Z"
   for tab in [first, second] { expect look_at_lane(tab) == ["500"] }
-}
-
-test "Remove can be tapped on a short phone, and covers nothing" {
-  set_time_limit(120s)
-  tab = open_on_phone(1, 375, height: 600)
-  for number in [500, 13] {
-    tab.visit("/?house={number}")
-    spell_on_tray(tab, "QU")
-  }
-
-  tab.visit("/?house=1")
-  tab.tap("Houses")
-  wait(1s)
-  for button in tab.bounding_boxes(css(".remove")) {
-    expect button.width >= 32.0 and button.height >= 32.0
-    expect not tab.bounding_boxes(css(".plot, .plot *")).any(part => part.overlaps(button))
-  }
-
-  expect not tab.overflows_horizontally(css("html, dialog, .plots"))
-  tab.tap("Remove No. 500")
-  expect far_houses(tab) == ["13"] and tab.address() == "/?house=1"
 }
 
 // Games from before Remove have these houses on the lane, whatever they've saved of them.

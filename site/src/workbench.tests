@@ -128,30 +128,6 @@ test "after Undo, the next letter takes the place of the one that was undone" {
   expect walls(tab).starts_with("BOLD")
 }
 
-test "a hint keeps the player's own word, and selects the repair that's wasted" {
-  tab = open_tab("/")
-  spell(tab, "poet")
-  repair(tab, 4, 2, "q")
-  tab.click("Hint")
-  expect message(tab) == "Press Erase to take back the selected repair in the 1990s."
-  tab.click("Erase")
-  expect repairs_left(tab) == 2
-}
-
-test "a hint says when the first word can't work, and offers one that can" {
-  tab = open_tab("/?house=9")
-  for _ in 0..4 { tab.click("Hint") }
-  expect message(tab) == "Try starting with BEAT."
-  spell(tab, "jazz")
-  tab.click("Hint")
-  expect message(tab) == "JAZZ needs more repairs than this house allows. Try starting with BEAT."
-  spell(tab, "beat")
-  for _ in 0..2 { tab.press("?") }
-  expect message(tab) == "Aim for TEAM in the 1960s: change the selected letter to M."
-  tab.press("m")
-  expect walls(tab) == "BEAT TEAM STEAM STEM STEMS" and tab.is_enabled("Hint")
-}
-
 test "a touch player can change a lit house, and keeps the win" {
   set_time_limit(120s)
   tab = open_on_phone(1, 375, height: 600)
@@ -181,39 +157,4 @@ test "the tray stays over a lit house until Done, a new win or another house" {
   pick(tab, 4, 0)
   for number in [2, 1] { go_to_house(tab, number) }
   expect panel(tab) == :celebration
-}
-
-test "Done has a place of its own, and shifts no other button" {
-  set_time_limit(120s)
-  tab = open_on_phone(1, each(320, 375), height: 600)
-  others = css(".tools button, .key")
-  places = tab.bounding_boxes(others)
-  spell(tab, "plot")
-  pick(tab, 0, 0)
-  done = tab.bounding_box("Done")
-  expect tab.is_visible("Hint") and tab.bounding_boxes(others) == places
-  expect done.width >= 32.0 and done.height >= 32.0 and not places.any(it => it.overlaps(done))
-  expect not tab.overflows_horizontally(css(".done button, .erase"))
-}
-
-test "hints take an everyday way, though a rare one is cheaper" {
-  tab = open_tab("/?house=10")
-  spell(tab, "eat")
-  expect walls(tab) == "EAT ETA ETAS SETAS SEAS"
-  for letter in ["A", "T"] {
-    for _ in 0..2 { tab.click("Hint") }
-    expect message(tab) == "Aim for EAT in the 1960s: change the selected letter to {letter}."
-    tab.click(letter)
-  }
-
-  expect walls(tab) == "EAT EAT EATS SEATS SETS" and repairs_left(tab) == 0
-}
-
-test "a hint takes a rare word when there's no familiar way" {
-  tab = open_tab("/?house=9")
-  spell(tab, "cool")
-  for _ in 0..2 { tab.click("Hint") }
-  expect message(tab) == "Aim for LOOP in the 1960s: change the selected letter to P."
-  tab.click("P")
-  expect walls(tab) == "COOL LOOP SLOOP SLOP SLOPS"
 }

@@ -1,5 +1,5 @@
-import test_tabs { open_tab }
-import ../helpers { celebrated_star, look_at_lane, message, repair, roof, spell, walls }
+import test_tabs { css, open_tab }
+import ../helpers { celebrated_star, far_houses, look_at_lane, message, repair, roof, spell, walls }
 
 with test_tabs
 
@@ -31,4 +31,10 @@ test "after the last house, Next house opens the first" {
   tab.click("Next house")
   expect roof(tab).number == 1 and tab.address() == "/?house=1"
   expect look_at_lane(tab) == ["99999"]
+}
+
+test "a far house is on the lane once it has a hint" {
+  tab = open_tab("/?house=500")
+  for label in ["Hint", "Houses"] { tab.click(label) }
+  expect far_houses(tab) == ["500"] and tab.texts(css(".far-plot .hints")) == ["1 hint"]
 }
