@@ -24,6 +24,12 @@ pub fn repair(tab: BrowserTab, room: Int, peg: Int, letter: Str) {
   tab.press(letter)
 }
 
+// This is for house 1, and misses its star.
+pub fn light_with_one_repair(tab: BrowserTab) {
+  spell(tab, "poet")
+  repair(tab, 2, 1, "o")
+}
+
 pub fn selected(tab: BrowserTab) -> Text? {
   tab.attribute(css(".peg[aria-pressed=true]"), "aria-label")
 }

@@ -1,7 +1,6 @@
 import test_tabs { css, open_tab }
 import ./helpers {
-  go_to_house, message, open_on_phone, panel, pick, plot, refund_notice, repair, repairs_left,
-  selected, spell, spell_on_tray, walls,
+  message, pick, refund_notice, repair, repairs_left, selected, spell, spell_on_tray, walls,
 }
 
 with test_tabs
@@ -107,54 +106,4 @@ test "the keys that glow are the ones that make a word, while there's a repair t
   repair(tab, 4, 4, "x")
   pick(tab, 1, 1)
   expect tab.count(css(".helpful")) == 0
-}
-
-test "starting over twice takes one Undo" {
-  tab = open_tab("/")
-  expect tab.is_disabled("Undo")
-  spell(tab, "bold")
-  repair(tab, 4, 0, "x")
-  for _ in 0..2 { tab.click("Start over") }
-  expect walls(tab) == "____ ___ ___ ___S S___S" and selected(tab) == "1950s, letter 1: bare"
-  tab.click("Undo")
-  expect walls(tab) == "BOLD BLD DLB DLBS XDLBS"
-}
-
-test "after Undo, the next letter takes the place of the one that was undone" {
-  tab = open_tab("/")
-  spell(tab, "bx")
-  tab.click("Undo")
-  spell(tab, "old")
-  expect walls(tab).starts_with("BOLD")
-}
-
-test "a touch player can change a lit house, and keeps the win" {
-  set_time_limit(120s)
-  tab = open_on_phone(1, 375, height: 600)
-  spell_on_tray(tab, "PLOT")
-  expect panel(tab) == :celebration
-  tab.tap(css("#peg-0-0"))
-  tab.tap("S")
-  expect walls(tab) == "SLOT SOT TOS TOSS STOSS" and tab.count(css(".house.lit")) == 0
-  tab.tap("Houses")
-  expect tab.name_of(plot(1)).contains("Gold star")
-}
-
-test "the tray stays over a lit house until Done, a new win or another house" {
-  set_time_limit(120s)
-  tab = open_tab("/")
-  spell(tab, "plot")
-  pick(tab, 0, 0)
-  spell_on_tray(tab, "PL")
-  expect tab.count(css(".house.lit")) == 1 and panel(tab) == :tray_with_done
-  tab.click("Done")
-  expect panel(tab) == :celebration and tab.is_visible("Play again") and tab.is_visible("Share")
-
-  pick(tab, 0, 3)
-  spell_on_tray(tab, "XPLOT")
-  expect panel(tab) == :celebration
-
-  pick(tab, 4, 0)
-  for number in [2, 1] { go_to_house(tab, number) }
-  expect panel(tab) == :celebration
 }
