@@ -1,5 +1,5 @@
 #!/usr/bin/env node
-// Share's other tests are in site/src/page_tests/, where the clipboard can't be refused.
+// Share's other tests are in site/src/page_tests/sharing.tests, where the clipboard can't be refused.
 import assert from "node:assert/strict"
 import { test } from "node:test"
 import { openPhone } from "./support/phone.mjs"

@@ -1,10 +1,10 @@
 import test_tabs { css, open_tab }
-import ../helpers {
+import ../progress { Visit }
+import ./helpers {
   ask, celebrated_star, go_to_house, hint_count, lane_awards, message, pick, plot, repair,
   repairs_left, selected, shared_text, spell, walls,
 }
-import ../progress { Visit }
-import ../sample_saves { store_visits }
+import ./sample_saves { store_visits }
 
 with test_tabs
 

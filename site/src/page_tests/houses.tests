@@ -1,10 +1,10 @@
 import test_tabs { BrowserTab, css, open_tab, wait }
-import ../helpers {
+import ../progress { Visit }
+import ./helpers {
   Roof, celebrated_star, far_houses, go_to_house, hint_count, look_at_lane, message, plot, repair,
   roof, selected, spell, walls,
 }
-import ../progress { Visit }
-import ../sample_saves { store_visits }
+import ./sample_saves { store_visits }
 
 with test_tabs
 

@@ -1,7 +1,7 @@
 import test_tabs { css, open_tab }
-import ../helpers { lane_awards, look_at_lane, repair, repairs_left, roof, spell, walls }
 import ../progress { Visit }
-import ../sample_saves { save_from_before_hints, store_text, store_visits }
+import ./helpers { lane_awards, look_at_lane, repair, repairs_left, roof, spell, walls }
+import ./sample_saves { save_from_before_hints, store_text, store_visits }
 
 with test_tabs
 

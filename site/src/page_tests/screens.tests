@@ -1,13 +1,31 @@
 import random
-import test_tabs { css, open_tab, wait }
-import ../helpers {
-  celebrated_star, expect_whole_game_in_view, far_houses, hint_count, message, open_on_phone, panel,
-  pick, spell, spell_on_tray, walls,
-}
+import test_tabs { BoundingBox, BrowserTab, css, open_tab, wait }
 import ../progress { Visit }
-import ../sample_saves { store_visits }
+import ./helpers {
+  celebrated_star, far_houses, hint_count, is_within, message, open_on_phone, panel, pick, spell,
+  spell_on_tray, walls,
+}
+import ./sample_saves { store_visits }
 
 with test_tabs
+
+// Nothing needs scrolling to, nothing is under the workbench, and a peg is large enough to tap.
+fn expect_whole_game_in_view(tab: BrowserTab, width: Int, height: Int) {
+  page = tab.bounding_box(css("main"))
+  expect page.y == 0.0 and page.height <= F64(height)
+  for part in tab.bounding_boxes(css("button, .effect, .advice, .hints")) {
+    expect is_within(part, BoundingBox { x: 0.0, y: 0.0, width: F64(width), height: F64(height) })
+  }
+
+  workbench = tab.bounding_box(css(".workbench"))
+  for peg in tab.bounding_boxes(css(".peg")) {
+    expect peg.width >= 32.0 and peg.height >= 32.0 and not peg.overlaps(workbench)
+  }
+
+  (effects, gaps) = (tab.bounding_boxes(css(".effect")), tab.bounding_boxes(css(".between")))
+  expect effects.size == 4
+  for index, effect in effects { expect is_within(effect, gaps[index]) }
+}
 
 test "all five rooms and the tray fit a phone, a tablet and a laptop" {
   tab = open_tab("/?house=11")

@@ -1,5 +1,5 @@
 import test_tabs { open_tab }
-import ../helpers { light_with_one_repair }
+import ./helpers { light_with_one_repair }
 
 with test_tabs
 

@@ -1,11 +1,11 @@
 import random
 import test_tabs { BrowserTab, css, open_tab }
-import ../helpers {
+import ../progress { Visit }
+import ./helpers {
   celebrated_star, go_to_house, lane_awards, open_on_phone, panel, pick, plot, repair, selected,
   spell, spell_on_tray, walls,
 }
-import ../progress { Visit }
-import ../sample_saves { store_visits, stored_progress }
+import ./sample_saves { store_visits, stored_progress }
 
 with test_tabs
 

@@ -1,6 +1,6 @@
 import random
 import test_tabs { BrowserTab, open_tab }
-import ../helpers { go_to_house, pick, plot, repair, roof, selected, spell, walls }
+import ./helpers { go_to_house, pick, plot, repair, roof, selected, spell, walls }
 
 with test_tabs
 

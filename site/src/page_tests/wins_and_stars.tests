@@ -1,10 +1,10 @@
 import test_tabs { css, open_tab, wait }
-import ../helpers {
+import ../progress { Visit, Win }
+import ./helpers {
   ask, celebrated_star, go_to_house, hint_count, lane_awards, light_with_one_repair, message, plot,
   repair, shared_text, spell, walls,
 }
-import ../progress { Visit, Win }
-import ../sample_saves { store_visits }
+import ./sample_saves { store_visits }
 
 with test_tabs
 

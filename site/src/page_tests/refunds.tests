@@ -93,3 +93,31 @@ test "Undo withdraws a refund, Redo tells it again, and another house has no not
   go_to_house(tab, 1)
   expect refund_notice(tab) is none
 }
+
+test "a repair is refunded when its letter goes, and Undo brings both back" {
+  tab = open_tab("/")
+  spell(tab, "bold")
+  repair(tab, 1, 1, "a")
+  pick(tab, 0, 0)
+  spell(tab, "wi")
+  expect repairs_left(tab) == 1 and refund_notice(tab) is none
+  spell(tab, "n")
+  expect tab.is_visible("Repair refunded: that “L” no longer reaches the 1960s.")
+  expect walls(tab).starts_with("WIND WND") and repairs_left(tab) == 2
+  tab.press("ctrl+z")
+  expect walls(tab).starts_with("WILD WAD") and repairs_left(tab) == 1
+  tab.click("Redo")
+  expect walls(tab).starts_with("WIND WND") and tab.is_disabled("Redo")
+}
+
+test "each refund is told, but not a repair that's recarved or taken back" {
+  tab = open_tab("/")
+  spell(tab, "bold")
+  repair(tab, 1, 1, "e")
+  for key in ["i", "backspace", "a"] { tab.press(key) }
+  repair(tab, 3, 1, "u")
+  expect repairs_left(tab) == 0 and refund_notice(tab) is none
+  repair(tab, 0, 2, "backspace")
+  expect repairs_left(tab) == 2
+    and refund_notice(tab) == "2 repairs refunded from the 1960s and 1980s."
+}

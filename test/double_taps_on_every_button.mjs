@@ -1,5 +1,6 @@
 #!/usr/bin/env node
 // Double-taps each kind of button on each screen, on a phone that's slow to show the first tap.
+// One long frame stands for the slowness, and the only check is that a stray tap changes nothing.
 import assert from "node:assert/strict"
 import { test } from "node:test"
 import { openPhone } from "./support/phone.mjs"

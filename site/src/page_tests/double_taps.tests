@@ -1,4 +1,4 @@
-// Drawing takes no time in these tests, so a slow phone is left to the scripts in test/.
+// Drawing takes no time in these tests, so a slow phone is left to test/double_taps_*.mjs.
 import test_tabs { BrowserTab, css, wait }
 import ./helpers { open_on_phone, spell, walls }
 

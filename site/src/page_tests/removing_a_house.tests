@@ -1,11 +1,11 @@
 import test_tabs { BrowserTab, open_tab, wait }
+import ../progress { Visit }
+import ../street { house_at }
 import ./helpers {
   ask, far_houses, go_to_house, hint_count, lane_awards, look_at_lane, message, open_on_phone, plot,
   repair, repairs_left, roof, selected, spell, walls,
 }
-import ./progress { Visit }
 import ./sample_saves { save_from_before_remove, store_text, store_visits }
-import ./street { house_at }
 
 with test_tabs
 

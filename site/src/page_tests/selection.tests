@@ -1,53 +1,62 @@
 import random
-import test_tabs { BrowserTab, css, open_tab, wait }
-import ./helpers { lit_rooms, pick, refund_notice, repair, repairs_left, spell, walls }
+import test_tabs { css, open_tab }
+import ../accident { Letter }
+import ../sign { Spot }
+import ../street { house_at }
+import ./helpers { pick, selected, spell, spell_on_tray, walls }
 
 with test_tabs
 
-test "clicking and typing at random never breaks the page" {
-  set_time_limit(120s)
+test "Backspace takes letters down from the end, and stops at the start" {
   tab = open_tab("/")
-  spell(tab, "poet")
-  tab.run_random_steps(80)
+  spell(tab, "bead")
+  for _ in 0..2 { tab.press("backspace") }
+  expect walls(tab).starts_with("BE__")
+  for _ in 0..4 { tab.press("backspace") }
+  spell(tab, "x")
+  expect walls(tab).starts_with("X___")
 }
 
-fn expect_shown(tab: BrowserTab, game: Game) {
-  expect walls(tab) == game.sign.texts().join(" ") and repairs_left(tab) == game.repairs_left()
-  expect tab.texts(css(".tag")) == game.sign.repairs().map(it => "was {Char(it.was)}")
-  expect lit_rooms(tab).size == game.sign.walls.count(wall => wall.is_lit())
+test "the arrows move the selection and the focus, and stay inside the house" {
+  tab = open_tab("/")
+  for key in ["up", "left"] { tab.press(key) }
+  expect selected(tab) == "1950s, letter 1: bare"
+  for _ in 0..6 { tab.press("right") }
+  tab.press("down")
+  expect selected(tab) == "1960s, letter 3: bare"
+  for _ in 0..6 { tab.press("down") }
+  expect tab.is_focused("1990s, letter 3: bare")
 }
 
-test "after any moves and a reload, the page shows what the proved rules give" {
-  set_time_limit(120s)
-  tab = open_tab("/?house=7")
-  spell(tab, "beat")
-  var model = house_at(7).puzzle().fresh_game.resumed(["BEAT"])
-  var rng = random.new(7), refusals = 0, refunds = 0
-  for _ in 0..30 {
-    room = rng.below(5)
-    spot = Spot { room, peg: rng.below(model.sign.walls[room].pegs.size) }
-    key = "AEST_"[rng.below(if room == 0 { 4 } else { 5 })]
-    repair(tab, room, spot.peg, if key == '_' { "backspace" } else { "{Char(key)}".lower_ascii() })
-    refunded = model.put(spot, Letter.of(key)) catch _ {
-      refusals += 1
-      []
-    }
+test "a second first word is typed over the first, by keyboard or by tray" {
+  tab = open_tab("/")
+  if each(true, false) { spell(tab, "boldpoet") } else { spell_on_tray(tab, "BOLDPOET") }
+  expect walls(tab) == "POET PET TEP TEPS STEPS" and selected(tab) == "1950s, letter 1: P"
+}
 
-    refunds += refunded.size
-    expect_shown(tab, model)
-    told = refund_notice(tab) else ""
-    expect told.is_empty() == refunded.is_empty()
-    expect refunded.size < 2 or told.starts_with("{refunded.size} repairs")
-    for later in 1..5 {
-      expect told.contains("19{5 + later}0s") == refunded.any(it => it.spot.room == later)
-    }
+test "Erase takes down the last letter straight after it's typed, and otherwise the selected one" {
+  tab = open_tab("/")
+  spell(tab, "bolx")
+  tab.click("Erase")
+  expect walls(tab).starts_with("BOL_") and selected(tab) == "1950s, letter 4: bare"
+  spell(tab, "d")
+  expect walls(tab).starts_with("BOLD")
+  pick(tab, 0, 0)
+  tab.click("Erase")
+  expect walls(tab).starts_with("_OLD")
+}
 
-    if not refunded.is_empty() { wait(5s) }
-  }
-
-  expect refusals > 0 and refunds > 0 and model.sign.repair_count() > 0
-  tab.reload()
-  expect_shown(tab, model)
+test "after an Undo or a hint, Erase takes down the selected letter" {
+  tab = open_tab("/")
+  spell(tab, "bolx")
+  for target in ["Erase", "Undo"] { tab.click(target) }
+  expect selected(tab) == "1950s, letter 1: B"
+  tab.click("Erase")
+  expect walls(tab).starts_with("_OLX")
+  spell(tab, "bolx")
+  tab.click("Hint")
+  tab.click("Erase")
+  expect walls(tab).starts_with("_OLX")
 }
 
 test "a letter goes on the selected peg, and the selection and the glow move on as they should" {

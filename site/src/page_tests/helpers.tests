@@ -134,21 +134,3 @@ pub fn is_within(inner: BoundingBox, outer: BoundingBox) -> Bool {
     and outer.y <= inner.y
     and inner.y + inner.height <= outer.y + outer.height
 }
-
-// Nothing needs scrolling to, nothing is under the workbench, and a peg is large enough to tap.
-pub fn expect_whole_game_in_view(tab: BrowserTab, width: Int, height: Int) {
-  page = tab.bounding_box(css("main"))
-  expect page.y == 0.0 and page.height <= F64(height)
-  for part in tab.bounding_boxes(css("button, .effect, .advice, .hints")) {
-    expect is_within(part, BoundingBox { x: 0.0, y: 0.0, width: F64(width), height: F64(height) })
-  }
-
-  workbench = tab.bounding_box(css(".workbench"))
-  for peg in tab.bounding_boxes(css(".peg")) {
-    expect peg.width >= 32.0 and peg.height >= 32.0 and not peg.overlaps(workbench)
-  }
-
-  (effects, gaps) = (tab.bounding_boxes(css(".effect")), tab.bounding_boxes(css(".between")))
-  expect effects.size == 4
-  for index, effect in effects { expect is_within(effect, gaps[index]) }
-}

@@ -1,8 +1,8 @@
 // Saves for the page tests to begin from.
 import json
 import test_tabs { BrowserTab }
-import ./progress { Progress, Visit }
-import ./street { HouseNumber }
+import ../progress { Progress, Visit }
+import ../street { HouseNumber }
 
 // The page takes it for another tab's write, and misses it unless `is_heard`, as a frozen tab
 // would.

@@ -1,4 +1,5 @@
 #!/usr/bin/env node
+// Double-taps a few buttons with Chromium's processor held back, and checks exactly what each did.
 import assert from "node:assert/strict"
 import { test } from "node:test"
 import { openPhone } from "./support/phone.mjs"
