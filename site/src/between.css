@@ -3,7 +3,7 @@
   display: flex;
   align-items: center;
   justify-content: space-between;
-  height: calc(40 * var(--u));
+  height: calc(var(--between-units) * var(--u));
   padding-inline: calc(6 * var(--u));
 }
 

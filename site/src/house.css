@@ -1,12 +1,15 @@
+/* Anything that adds to its height belongs in --house-units, in layout.css. */
 .house {
   grid-area: house;
   align-self: end;
-  width: calc(744 * var(--u));
+  width: var(--house-width);
   max-width: 100%;
 }
 
 .floors {
-  padding: calc(8 * var(--u)) calc(12 * var(--u)) calc(10 * var(--u));
+  padding-block: calc(var(--over-rooms-units) * var(--u)) calc(var(--under-rooms-units) * var(--u));
+  padding-inline: calc(12 * var(--u));
+  border-radius: var(--floors-radius);
   background: var(--timber);
   transition: box-shadow 1.4s;
 }
@@ -16,17 +19,9 @@
 /* This is the stone that the house stands on. */
 .house::after {
   content: "";
-  display: block;
-  height: calc(18 * var(--u));
+  display: var(--roof-and-stone-display);
+  height: calc(var(--stone-units) * var(--u));
   margin-inline: calc(-8 * var(--u));
   border-radius: 3px 3px 0 0;
   background: repeating-linear-gradient(90deg, #46425f 0 calc(5% - 2px), #2a2742 0 5%);
-}
-
-@media (width < 900px) and (520px < height < 760px) {
-  .house { width: 100%; }
-  .house::after { display: none; }
-
-  /* The 1990s' repairs hang their tags in the space at the bottom. */
-  .floors { padding-block: calc(5 * var(--u)) calc(17 * var(--u)); border-radius: 8px 8px 0 0; }
 }

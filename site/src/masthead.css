@@ -8,14 +8,11 @@ h1 em { display: block; color: var(--lamplight); }
 nav { display: flex; align-items: center; }
 .difficulty { flex: 1; margin-left: 12px; color: var(--faint); font-size: 14px; }
 
+/* Here it's one row of buttons high, as --bars in layout.css assumes. */
 @media (width < 900px) {
-  header { display: flex; align-items: center; justify-content: space-between; gap: 4px; padding: 6px 6px 0 12px; }
+  header { display: flex; align-items: center; justify-content: space-between; gap: 4px; padding: var(--masthead-top) 6px 0 12px; }
   h1 { font-size: min(5.4vw, 32px, 48 * var(--u)); }
   h1 em { display: inline; }
   .tagline, .difficulty, .label { display: none; }
   nav button { width: 32px; padding: 0; }
-}
-
-@media (width < 900px) and (520px < height < 760px) {
-  header { padding-top: 0; }
 }

@@ -1,6 +1,6 @@
 .room {
   position: relative;
-  height: calc(108 * var(--u));
+  height: calc(var(--room-units) * var(--u));
   background: #39406b;
 }
 
@@ -99,8 +99,4 @@ h2 { left: calc(6 * var(--u)); font-size: max(13px, 16 * var(--u)); }
   font-weight: 700;
   line-height: 1.45;
   white-space: nowrap;
-}
-
-@media (width < 900px) and (520px < height < 760px) {
-  .room { height: calc(90 * var(--u)); }
 }

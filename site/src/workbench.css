@@ -1,12 +1,11 @@
+/* Its heights are set in layout.css, which adds them up to fit a phone. */
 .workbench {
-  --tray-height: 170px;
-  --refunds-height: 20px;
   grid-area: workbench;
   align-self: start;
   display: grid;
-  gap: 6px;
-  padding: 16px;
-  border: 1px solid #ffffff1c;
+  gap: var(--workbench-gap);
+  padding: var(--workbench-top) 16px var(--workbench-bottom);
+  border: var(--workbench-border) solid #ffffff1c;
   border-radius: 16px;
   background: var(--panel);
   box-shadow: 0 12px 32px #0005;
@@ -14,6 +13,7 @@
 
 p { margin: 0; }
 
+/* It's one row of buttons high, as --bars in layout.css assumes. */
 .tools { display: flex; align-items: center; }
 .repairs { display: flex; flex: 1; align-items: center; gap: 3px; }
 .count { margin-left: 4px; font-size: 13px; font-weight: 600; line-height: 1.1; }
@@ -46,11 +46,17 @@ p { margin: 0; }
 
 .spent { border: 1px dashed #7c7da8; background: transparent; color: #7c7da8; rotate: 70deg; }
 
-/* It has room for three lines, so that the keys don't jump as it changes. */
-.advice { min-height: 4.05em; font-family: var(--font-heading); font-size: 18px; line-height: 1.35; }
+/* It has room for three lines, or two on a phone, so that the keys don't jump as it changes. */
+.advice {
+  min-height: calc(var(--advice-ems) * 1em);
+  font-family: var(--font-heading);
+  font-size: var(--advice-font-size);
+  line-height: 1.35;
+}
+
 .notice { color: var(--lamplight); }
 
-.tray { display: grid; gap: 8px; min-height: var(--tray-height); }
+.tray { display: grid; gap: var(--key-gap); min-height: var(--tray-height); }
 .tray small { color: var(--faint); text-align: center; }
 .keys { display: flex; justify-content: center; gap: 4px; }
 
@@ -58,7 +64,7 @@ p { margin: 0; }
   display: grid;
   place-items: center;
   width: calc(10% - 3.6px);
-  height: 42px;
+  height: var(--key-height);
   min-height: 0;
   border-radius: 6px;
   background: #3b3e6e;
@@ -88,11 +94,9 @@ p { margin: 0; }
 }
 
 @media (width < 900px) {
-  .workbench { --tray-height: 128px; --refunds-height: 16px; gap: 4px; padding: 4px 8px 12px; border-radius: 16px 16px 0 0; }
-  .advice { min-height: 2.9em; font-size: min(15px, 3.9vw); }
-  .tray { gap: 7px; }
+  .workbench { padding-inline: 8px; border-radius: 16px 16px 0 0; }
+  .advice { font-size: min(var(--advice-font-size), 3.9vw); }
   .tray small { display: none; }
-  .key { height: 38px; }
 }
 
 @media (width < 900px) and (height > 520px) {
@@ -103,11 +107,4 @@ p { margin: 0; }
 @media (width < 360px) {
   .repairs { gap: 1px; }
   .hammer { width: 18px; height: 18px; font-size: 11px; }
-}
-
-@media (width < 900px) and (520px < height < 760px) {
-  .workbench { --tray-height: 120px; gap: 2px; padding-block: 2px 8px; }
-  .advice { min-height: 2.7em; }
-  .tray { gap: 6px; }
-  .key { height: 36px; }
 }

@@ -1,4 +1,5 @@
-.roof { position: relative; display: block; width: 100%; overflow: visible; }
+/* Its height comes from its viewBox, and layout.css has that as --roof-units. */
+.roof { position: relative; display: var(--roof-and-stone-display); width: 100%; overflow: visible; }
 .roof * { transition: fill 0.9s; }
 
 .tile { fill: #3e3d6b; }
@@ -29,8 +30,4 @@ text { fill: #ffeacb; font-family: var(--font-heading); text-anchor: middle; }
 @keyframes drift {
   20% { opacity: 0.55; }
   100% { transform: translate(46px, -22px) scale(2); }
-}
-
-@media (width < 900px) and (520px < height < 760px) {
-  .roof { display: none; }
 }
