@@ -8,6 +8,16 @@ import ./helpers { lit_rooms, message, pick, refund_notice, repair, repairs_left
 
 with test_tabs
 
+test "the README's first house goes as it says" {
+  tab = open_tab("/?house=1")
+  spell(tab, "poet")
+  expect walls(tab) == "POET PET TEP TEPS STEPS" and lit_rooms(tab) == ["1950s", "1960s", "1990s"]
+  tab.click("1970s, letter 2: E")
+  spell(tab, "o")
+  expect walls(tab) == "POET PET TOP TOPS STOPS"
+  expect tab.is_visible("Every light is on!") and tab.is_visible("1 of 2 repairs left")
+}
+
 test "each letter ripples through the house as it's typed" {
   tab = open_tab("/")
   expect walls(tab) == "____ ___ ___ ___S S___S"
